@@ -1,0 +1,33 @@
+// The boards on the bench. Other modules can't write its fields, and each method makes its own
+// checks.
+import bytes { Bytes }
+import ./rejection { Rejection }
+import ./seats { Seat, seat_count }
+
+pub type Name = Text where is_name(it)
+
+fn is_name(text: Str) -> Bool {
+  1 <= text.size <= 32 and text.bytes.all(c => c is 'a'..='z' | '0'..='9' | '-' | '_')
+}
+
+pub data Board { name: Name }
+
+pub type Bench { pub readonly boards: Map<Seat, Board> = Map() }
+
+pub Bench is Bytes
+
+pub fn Bench.new() -> Bench { Bench {} }
+
+pub fn Bench.add(edit self, take board: Board) {
+  if @boards.any((_, other) => other.name == board.name) { fail Rejection.exists }
+  seat = @free_seat() else fail Rejection.full
+  @boards[seat] = board
+}
+
+fn Bench.free_seat(self) -> Seat? {
+  for seat in 0..seat_count {
+    if not @boards.has(seat) { return seat }
+  }
+
+  none
+}

@@ -1,0 +1,69 @@
+// These tests run the real main on a simulated network, disk and clock.
+import server/scenarios { checkpoint, power_loss, send_sigterm, start, write_bytes }
+
+with scenarios
+
+fn with_server(scenario: fn()) {
+  scenarios.run(main, settings: ["--listen", "127.0.0.1:8090"], scenario)
+}
+
+// Sends a request on the named connection, which stays open. Returns the reply, which is empty if
+// there wasn't one.
+fn send(connection: Str, request: Str) -> Text {
+  write_bytes(connection, "{request}\n", 10s).bytes().utf8_lossy().trim_end()
+}
+
+test "a board's name is its own, even after a power cut" {
+  with_server(() => {
+    expect send("before", "ADD ada") == "OK"
+    expect send("before", "ADD ada") == "ERR exists"
+
+    power_loss()
+    start([])
+    expect send("after", "ADD ada") == "ERR exists"
+  })
+}
+
+test "a bench holds 32 boards" {
+  with_server(() => {
+    for number in 0..32 { expect send("owner", "ADD b{number}") == "OK" }
+    expect send("owner", "ADD extra") == "ERR full"
+  })
+}
+
+test "a malformed request is rejected, and the connection carries on" {
+  with_server(() => {
+    for request in ["ADD", "ADD a b", "ADD Ada", "ADD é", "ADD {"a".repeat(33)}"] {
+      expect send("owner", request) == "ERR bad"
+    }
+
+    expect send("owner", "  ADD   {"a".repeat(32)}\r") == "OK"
+  })
+}
+
+test "a line that isn't a command closes the connection, and the lines after it aren't run" {
+  with_server(() => {
+    reply = write_bytes("stranger", "HELLO\nADD ada\n", 1s)
+    expect reply.bytes() == "ERR unknown\n"
+    expect reply.is_closed()
+    expect send("owner", "ADD ada") == "OK"
+  })
+}
+
+test "a line that's too long closes the connection" {
+  with_server(() => {
+    reply = write_bytes("babbler", "x".repeat(1000), 1s)
+    expect reply.bytes() == "ERR long\n"
+    expect reply.is_closed()
+  })
+}
+
+test "a shutdown doesn't wait for an idle client" {
+  with_server(() => {
+    expect send("owner", "ADD ada") == "OK"
+    since = checkpoint()
+    send_sigterm()
+    expect since.exit_codes() == [0]
+    expect checkpoint().at - since.at < 1000
+  })
+}

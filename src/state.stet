@@ -1,0 +1,23 @@
+// What's saved. The bench is small, so it's saved as one value.
+import server/rules
+import server/saved_state
+import server/store
+import ./bench { Bench }
+import ./rejection { Rejection }
+
+pub type State { bench: Bench = Bench.new() }
+
+pub State is store.Tables
+
+pub State is saved_state.Stored {
+  // Bench keeps its own rules.
+  fn rules(_before: State, _after: State, edit _tx: saved_state.Tx) {}
+}
+
+pub const database = saved_state.Database<State>.new()
+
+// Runs `apply` on a draft of the bench, and returns once its edits are on disk. If it fails,
+// they're discarded.
+pub fn change<T: Copy + Owned>(apply: pure fn(edit Bench) -> T fails Rejection uses nothing) -> T {
+  database.change(rules.no_caller(), (state, _) => apply(edit state.bench))
+}
