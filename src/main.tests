@@ -3,9 +3,21 @@ import server/scenarios { checkpoint, power_loss, send_sigterm, start, write_byt
 
 with scenarios
 
+const owner_token = "0123456789abcdef0123456789abcdef"
+
+// Starts the server, and signs in the connection called "owner".
 fn with_server(scenario: fn()) {
-  scenarios.run(main, settings: ["--listen", "127.0.0.1:8090"], scenario)
+  scenarios.run(
+    main,
+    settings: ["--listen", "127.0.0.1:8090", "OWNER_TOKENS=me:{owner_token}"],
+    () => {
+      sign_in_owner("owner")
+      scenario()
+    },
+  )
 }
+
+fn sign_in_owner(connection: Str) { expect send(connection, "OWNER {owner_token}") == "OK" }
 
 // Sends a request on the named connection, which stays open. Returns the reply, which is empty if
 // there wasn't one.
@@ -15,11 +27,12 @@ fn send(connection: Str, request: Str) -> Text {
 
 test "a board's name is its own, even after a power cut" {
   with_server(() => {
-    expect send("before", "ADD ada") == "OK"
-    expect send("before", "ADD ada") == "ERR exists"
+    expect send("owner", "ADD ada") == "OK"
+    expect send("owner", "ADD ada") == "ERR exists"
 
     power_loss()
     start([])
+    sign_in_owner("after")
     expect send("after", "ADD ada") == "ERR exists"
   })
 }
@@ -43,8 +56,19 @@ test "a malformed request is rejected, and the connection carries on" {
 
 test "a line that isn't a command closes the connection, and the lines after it aren't run" {
   with_server(() => {
-    reply = write_bytes("stranger", "HELLO\nADD ada\n", 1s)
+    sign_in_owner("confused")
+    reply = write_bytes("confused", "HELLO\nADD ada\n", 1s)
     expect reply.bytes() == "ERR unknown\n"
+    expect reply.is_closed()
+    expect send("owner", "ADD ada") == "OK"
+  })
+}
+
+test "nobody changes the bench without the owner's token" {
+  with_server(() => {
+    greeting = each("ADD ada", "OWNER", "OWNER guess", "OWNER me", "OWNER {owner_token}0", "")
+    reply = write_bytes("stranger", "{greeting}\nADD ada\n", 1s)
+    expect reply.bytes() == "ERR denied\n"
     expect reply.is_closed()
     expect send("owner", "ADD ada") == "OK"
   })

@@ -1,7 +1,9 @@
-// Handles one connection: it reads each line, and sends the reply.
+// Handles one connection: its first line signs in, and each later one is a request.
 import error
 import net
 import tasks
+import server/auth_throttle
+import server/config
 import server/listener
 import ./owner
 import ./rejection { Rejection }
@@ -15,29 +17,58 @@ pub const options: listener.Options = listener.Options {
   limits: tasks.Limits { cpu: :per_slice(10s), memory: 16 << 20 },
 }
 
-pub fn handle_connection(edit connection: listener.Connection) {
-  loop {
-    connection.mark_idle()  // A shutdown doesn't wait for a connection that is between requests.
-    line = connection.read_line(max_line_size)
-    reply = respond(line) catch e {
-      match e {
-        // The client may be speaking another protocol, so its later lines mustn't run as commands.
-        Rejection(:unknown) => return connection.send("ERR unknown\n")
-        Rejection(reason) => "ERR {reason.name}"
-        error.Error(failure) => {
-          Log.line("can't save a change: {failure}")
-          return connection.send("ERR down\n")
-        }
+type Caller = owner
+
+pub fn handle_connection(edit connection: listener.Connection, owner_tokens: config.Tokens) {
+  serve(edit connection, owner_tokens) catch e {
+    match e {
+      Rejection(reason) => connection.send("ERR {reason.name}\n")
+      error.Error(failure) => {
+        Log.line("can't save a change: {failure}")
+        connection.send("ERR down\n")
       }
+      listener.EndReason(reason) => fail reason
+    }
+  }
+}
+
+// Answers requests until one fails in a way that ends the connection.
+fn serve(edit connection: listener.Connection, owner_tokens: config.Tokens) {
+  greeting = read_request(edit connection)
+  caller = sign_in(connection.socket, greeting.words().list(), owner_tokens)
+  connection.send("OK\n")
+
+  loop {
+    request = read_request(edit connection)
+    reply = respond(caller, request.words().list()) catch Rejection(reason) {
+      if reason.ends_connection() { fail reason }
+      "ERR {reason.name}"
     }
 
     connection.send("{reply}\n")
   }
 }
 
-fn respond(line: [u8]) -> Text {
-  text = line.utf8() else fail Rejection.unknown
-  owner.respond(text.words().list())
+fn read_request(edit connection: listener.Connection) -> Text {
+  connection.mark_idle()  // A shutdown doesn't wait for a connection that is between requests.
+  connection.read_line(max_line_size).into_text() else fail Rejection.unknown
+}
+
+fn sign_in(socket: net.Conn, words: [Str], owner_tokens: config.Tokens) -> Caller {
+  match words {
+    ["OWNER", token] => match auth_throttle.verify_token_text(socket, token, owner_tokens) {
+      :valid(_) => :owner
+      :invalid => fail Rejection.denied
+      :try_later => fail Rejection.busy
+    }
+    else => fail Rejection.denied
+  }
+}
+
+fn respond(caller: Caller, words: [Str]) -> Text {
+  match caller {
+    :owner => owner.respond(words)
+  }
 }
 
 // The listener calls this whenever a connection ends, unless handle_connection returned normally.
