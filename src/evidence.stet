@@ -1,0 +1,23 @@
+// What the boards have said about one another, and the sets of faults that would explain it.
+import ./seats { Seat, SeatSet }
+
+// Five is the most faults that a dozen boards can always pin down. It also bounds the search, at
+// 242,825 sets for a full bench.
+pub type FaultLimit = Int where 0 <= it <= 5
+
+pub type Outcome = passed | failed
+
+pub data Verdict { tester: Seat, subject: Seat, outcome: Outcome }
+
+pub data Evidence { boards: SeatSet, fault_limit: FaultLimit, verdicts: List<Verdict> }
+
+// Whether this could have been said if just these boards were faulty.
+fn Verdict.fits(self, faulty: SeatSet) -> Bool {
+  faulty.has(@tester) or faulty.has(@subject) == (@outcome is :failed)
+}
+
+// Returns each set of boards, within the fault limit, whose being faulty would explain every
+// verdict.
+pub fn Evidence.explanations(self) -> List<SeatSet> {
+  @boards.subsets(@fault_limit).filter(faulty => @verdicts.all(verdict => verdict.fits(faulty)))
+}
