@@ -1,8 +1,9 @@
 // The boards on the bench. Other modules can't write its fields, and each method makes its own
 // checks.
 import bytes { Bytes }
+import ./evidence { Evidence, FaultLimit }
 import ./rejection { Rejection }
-import ./seats { Seat, seat_count }
+import ./seats { Seat, SeatSet, seat_count }
 
 pub type Name = Text where is_name(it)
 
@@ -12,11 +13,25 @@ fn is_name(text: Str) -> Bool {
 
 pub data Board { name: Name }
 
-pub type Bench { pub readonly boards: Map<Seat, Board> = Map() }
+pub type Bench {
+  pub readonly boards: Map<Seat, Board> = Map(),
+  pub readonly fault_limit: FaultLimit = 3,
+}
 
 pub Bench is Bytes
 
 pub fn Bench.new() -> Bench { Bench {} }
+
+pub fn Bench.name_at(self, seat: Seat) -> Name { @boards[seat].name }
+
+pub fn Bench.evidence(self) -> Evidence {
+  var boards = SeatSet {}
+  for seat, _ in @boards { boards = boards.plus(seat) }
+
+  Evidence { boards, fault_limit: @fault_limit, verdicts: [] }
+}
+
+pub fn Bench.set_fault_limit(edit self, fault_limit: FaultLimit) { @fault_limit = fault_limit }
 
 pub fn Bench.add(edit self, take board: Board) {
   if @boards.any((_, other) => other.name == board.name) { fail Rejection.exists }

@@ -44,9 +44,46 @@ test "a bench holds 32 boards" {
   })
 }
 
+test "before any test, every board is uncertain, unless none may be faulty" {
+  with_server(() => {
+    for name in ["cy", "ada", "bo"] { expect send("owner", "ADD {name}") == "OK" }
+    expect send("owner", "STATUS")
+      == "OK 5\nlimit 3\nexplanations 8\ncleared\ncondemned\nuncertain ada bo cy"
+
+    expect send("owner", "LIMIT 0") == "OK"
+    expect send("owner", "STATUS")
+      == "OK 5\nlimit 0\nexplanations 1\ncleared ada bo cy\ncondemned\nuncertain"
+  })
+}
+
+test "explanations are listed a hundred at a time, the smallest first" {
+  with_server(() => {
+    for number in 1..=9 { expect send("owner", "ADD b{number}") == "OK" }
+    first = send("owner", "EXPLAIN")
+    second = send("owner", "EXPLAIN 100")
+    expect first.starts_with("OK 100\nfaulty\nfaulty b1\nfaulty b2\n")
+    expect second.starts_with("OK 30\n") and second.ends_with("\nfaulty b7 b8 b9")
+    expect Set.of(first.lines()[1..] + second.lines()[1..]).size == 130
+    expect send("owner", "EXPLAIN 131") == "OK 0"
+  })
+}
+
 test "a malformed request is rejected, and the connection carries on" {
   with_server(() => {
-    for request in ["ADD", "ADD a b", "ADD Ada", "ADD é", "ADD {"a".repeat(33)}"] {
+    for request in [
+      "ADD",
+      "ADD a b",
+      "ADD Ada",
+      "ADD é",
+      "ADD {"a".repeat(33)}",
+      "LIMIT",
+      "LIMIT 6",
+      "LIMIT -1",
+      "LIMIT 99999999999999999999",
+      "STATUS now",
+      "EXPLAIN x",
+      "EXPLAIN 9223372036854775807",
+    ] {
       expect send("owner", request) == "ERR bad"
     }
 

@@ -1,20 +1,35 @@
 // The commands of the bench's owner. README.md lists them.
 import ./bench { Board, Name }
+import ./evidence { FaultLimit }
 import ./rejection { Rejection }
+import ./reports
 import ./state
 
 // Carries out a request, and returns the reply.
 pub fn respond(words: [Str]) -> Text {
   match words {
     ["ADD", name] => add(parse_name(name))
-    ["ADD", ..] => fail Rejection.bad
+    ["LIMIT", limit] => set_fault_limit(FaultLimit.of(parse_number(limit)) else fail Rejection.bad)
+    ["STATUS"] => state.query(reports.status)
+    ["EXPLAIN"] => explain(0)
+    ["EXPLAIN", skipped] => explain(Size.of(parse_number(skipped)) else fail Rejection.bad)
+    ["ADD" | "LIMIT" | "STATUS" | "EXPLAIN", ..] => fail Rejection.bad
     else => fail Rejection.unknown
   }
 }
 
 fn parse_name(word: Str) -> Name { Name.of(word) else fail Rejection.bad }
 
+fn parse_number(word: Str) -> Int { word.parse_digits(10) else fail Rejection.bad }
+
 fn add(name: Name) -> Text {
   state.change(bench => bench.add(Board { name }))
   "OK"
 }
+
+fn set_fault_limit(fault_limit: FaultLimit) -> Text {
+  state.change(bench => bench.set_fault_limit(fault_limit))
+  "OK"
+}
+
+fn explain(skipped: Size) -> Text { state.query(bench => reports.explanations(bench, skipped)) }

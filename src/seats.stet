@@ -8,6 +8,15 @@ pub data SeatSet { bits: u32 = 0 }
 
 pub fn SeatSet.has(self, seat: Seat) -> Bool { (@bits >> seat) & 1 == 1 }
 
+pub fn SeatSet.seats(self) -> List<Seat> {
+  var found = List<Seat>()
+  for seat in 0..seat_count {
+    if @has(seat) { found.push(seat) }
+  }
+
+  found
+}
+
 pub fn SeatSet.size(self) -> Int { @bits.count_ones() }
 
 pub fn SeatSet.is_subset_of(self, other: SeatSet) -> Bool { @bits & ~other.bits == 0 }

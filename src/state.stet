@@ -1,4 +1,5 @@
 // What's saved. The bench is small, so it's saved as one value.
+import cores
 import server/rules
 import server/saved_state
 import server/store
@@ -20,4 +21,10 @@ pub const database = saved_state.Database<State>.new()
 // they're discarded.
 pub fn change<T: Copy + Owned>(apply: pure fn(edit Bench) -> T fails Rejection uses nothing) -> T {
   database.change(rules.no_caller(), (state, _) => apply(edit state.bench))
+}
+
+// Runs `ask` on the saved bench, while other connections carry on.
+pub fn query<T: Copy + Owned>(ask: pure fn(Bench) -> T uses nothing) -> T {
+  saved = database.state()
+  cores.compute(() => ask(saved.bench)) else fail Rejection.busy
 }
