@@ -22,5 +22,6 @@ it has told the truth.
    before the replacement never counts for or against the new board.
 5. A board speaks only for itself. It can't report another board's test, take back a verdict, or
    change the bench.
-6. A test that the server picks can rule out an explanation, and it picks one whenever there is one.
+6. A test that the server picks is new and could rule out an explanation, and it picks one whenever
+   there is one.
 7. Whatever the server has confirmed survives a crash or a power cut.

@@ -12,7 +12,7 @@ pub data Verdict { tester: Seat, subject: Seat, outcome: Outcome }
 pub data Evidence { boards: SeatSet, fault_limit: FaultLimit, verdicts: List<Verdict> }
 
 // Whether this could have been said if just these boards were faulty.
-fn Verdict.fits(self, faulty: SeatSet) -> Bool {
+pub fn Verdict.fits(self, faulty: SeatSet) -> Bool {
   faulty.has(@tester) or faulty.has(@subject) == (@outcome is :failed)
 }
 

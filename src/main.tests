@@ -68,6 +68,15 @@ test "explanations are listed a hundred at a time, the smallest first" {
   })
 }
 
+test "the owner is told the best test, once there are two boards" {
+  with_server(() => {
+    expect send("owner", "ADD ada") == "OK"
+    expect send("owner", "SUGGEST") == "NONE"
+    expect send("owner", "ADD bo") == "OK"
+    expect send("owner", "SUGGEST") == "OK ada bo 1"
+  })
+}
+
 test "a malformed request is rejected, and the connection carries on" {
   with_server(() => {
     for request in [

@@ -13,7 +13,8 @@ pub fn respond(words: [Str]) -> Text {
     ["STATUS"] => state.query(reports.status)
     ["EXPLAIN"] => explain(0)
     ["EXPLAIN", skipped] => explain(Size.of(parse_number(skipped)) else fail Rejection.bad)
-    ["ADD" | "LIMIT" | "STATUS" | "EXPLAIN", ..] => fail Rejection.bad
+    ["SUGGEST"] => state.query(reports.suggestion)
+    ["ADD" | "LIMIT" | "STATUS" | "EXPLAIN" | "SUGGEST", ..] => fail Rejection.bad
     else => fail Rejection.unknown
   }
 }

@@ -1,6 +1,7 @@
 // The replies to the owner's questions.
 import ./bench { Bench }
 import ./diagnosis { diagnose }
+import ./planning
 import ./seats { Seat }
 
 const explanations_per_page = 100
@@ -23,6 +24,15 @@ pub fn explanations(bench: Bench, skipped: Size) -> Text {
 
   page = all[min(skipped, all.size)..].first_items(explanations_per_page)
   listing(page.map(faulty => line_of_names(bench, "faulty", faulty.seats())))
+}
+
+pub fn suggestion(bench: Bench) -> Text {
+  evidence = bench.evidence()
+  match planning.plan(evidence, evidence.boards) {
+    :run(test, count) => "OK {bench.name_at(test.tester)} {bench.name_at(test.subject)} {count}"
+    :nothing_useful => "NONE"
+    :unexplained => unexplained(bench)
+  }
 }
 
 fn unexplained(bench: Bench) -> Text { "UNEXPLAINED {bench.fault_limit}" }
