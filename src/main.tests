@@ -25,28 +25,57 @@ fn send(connection: Str, request: Str) -> Text {
   write_bytes(connection, "{request}\n", 10s).bytes().utf8_lossy().trim_end()
 }
 
+fn key_of(name: Str) -> Text { "the-secret-key-of-{name}" }
+
+// Adds a board, and signs it in on a connection of the same name.
+fn add_board(name: Str) {
+  expect send("owner", "ADD {name} {key_of(name)}") == "OK"
+  expect send(name, "BOARD {key_of(name)}") == "OK"
+}
+
+test "a board signs in only with a key that the owner gave, and no two share one" {
+  with_server(() => {
+    add_board("ada")
+    expect send("owner", "ADD bo {key_of("ada")}") == "ERR taken"
+    for key in ["ada", key_of("bo"), owner_token] {
+      expect send("stranger {key}", "BOARD {key}") == "ERR denied"
+    }
+
+    expect send("climber", "OWNER {key_of("ada")}") == "ERR denied"
+  })
+}
+
+test "a board can't use the owner's commands" {
+  with_server(() => {
+    add_board("ada")
+    before = send("owner", "STATUS")
+    expect send("ada", each("LIMIT 0", "ADD bo {key_of("bo")}", "STATUS")) == "ERR unknown"
+    expect send("owner", "STATUS") == before
+  })
+}
+
 test "a board's name is its own, even after a power cut" {
   with_server(() => {
-    expect send("owner", "ADD ada") == "OK"
-    expect send("owner", "ADD ada") == "ERR exists"
+    add_board("ada")
+    expect send("owner", "ADD ada {key_of("ada")}") == "ERR exists"
 
     power_loss()
     start([])
     sign_in_owner("after")
-    expect send("after", "ADD ada") == "ERR exists"
+    expect send("after", "ADD ada {key_of("ada")}") == "ERR exists"
   })
 }
 
 test "a bench holds 32 boards" {
   with_server(() => {
-    for number in 0..32 { expect send("owner", "ADD b{number}") == "OK" }
-    expect send("owner", "ADD extra") == "ERR full"
+    for number in 0..32 { add_board("b{number}") }
+    expect send("owner", "ADD extra {key_of("extra")}") == "ERR full"
   })
 }
 
 test "before any test, every board is uncertain, unless none may be faulty" {
   with_server(() => {
-    for name in ["cy", "ada", "bo"] { expect send("owner", "ADD {name}") == "OK" }
+    for name in ["cy", "ada", "bo"] { add_board(name) }
     expect send("owner", "STATUS")
       == "OK 5\nlimit 3\nexplanations 8\ncleared\ncondemned\nuncertain ada bo cy"
 
@@ -58,7 +87,7 @@ test "before any test, every board is uncertain, unless none may be faulty" {
 
 test "explanations are listed a hundred at a time, the smallest first" {
   with_server(() => {
-    for number in 1..=9 { expect send("owner", "ADD b{number}") == "OK" }
+    for number in 1..=9 { add_board("b{number}") }
     first = send("owner", "EXPLAIN")
     second = send("owner", "EXPLAIN 100")
     expect first.starts_with("OK 100\nfaulty\nfaulty b1\nfaulty b2\n")
@@ -70,9 +99,9 @@ test "explanations are listed a hundred at a time, the smallest first" {
 
 test "the owner is told the best test, once there are two boards" {
   with_server(() => {
-    expect send("owner", "ADD ada") == "OK"
+    add_board("ada")
     expect send("owner", "SUGGEST") == "NONE"
-    expect send("owner", "ADD bo") == "OK"
+    add_board("bo")
     expect send("owner", "SUGGEST") == "OK ada bo 1"
   })
 }
@@ -81,10 +110,12 @@ test "a malformed request is rejected, and the connection carries on" {
   with_server(() => {
     for request in [
       "ADD",
-      "ADD a b",
-      "ADD Ada",
-      "ADD é",
-      "ADD {"a".repeat(33)}",
+      "ADD ada",
+      "ADD ada {"k".repeat(15)}",
+      "ADD ada {key_of("ada")} more",
+      "ADD Ada {key_of("ada")}",
+      "ADD é {key_of("ada")}",
+      "ADD {"a".repeat(33)} {key_of("ada")}",
       "LIMIT",
       "LIMIT 6",
       "LIMIT -1",
@@ -96,27 +127,27 @@ test "a malformed request is rejected, and the connection carries on" {
       expect send("owner", request) == "ERR bad"
     }
 
-    expect send("owner", "  ADD   {"a".repeat(32)}\r") == "OK"
+    expect send("owner", "  ADD   {"a".repeat(32)} {"k".repeat(16)}\r") == "OK"
   })
 }
 
 test "a line that isn't a command closes the connection, and the lines after it aren't run" {
   with_server(() => {
     sign_in_owner("confused")
-    reply = write_bytes("confused", "HELLO\nADD ada\n", 1s)
+    reply = write_bytes("confused", "HELLO\nADD ada {key_of("ada")}\n", 1s)
     expect reply.bytes() == "ERR unknown\n"
     expect reply.is_closed()
-    expect send("owner", "ADD ada") == "OK"
+    add_board("ada")
   })
 }
 
 test "nobody changes the bench without the owner's token" {
   with_server(() => {
     greeting = each("ADD ada", "OWNER", "OWNER guess", "OWNER me", "OWNER {owner_token}0", "")
-    reply = write_bytes("stranger", "{greeting}\nADD ada\n", 1s)
+    reply = write_bytes("stranger", "{greeting}\nADD ada {key_of("ada")}\n", 1s)
     expect reply.bytes() == "ERR denied\n"
     expect reply.is_closed()
-    expect send("owner", "ADD ada") == "OK"
+    add_board("ada")
   })
 }
 
@@ -130,7 +161,7 @@ test "a line that's too long closes the connection" {
 
 test "a shutdown doesn't wait for an idle client" {
   with_server(() => {
-    expect send("owner", "ADD ada") == "OK"
+    add_board("ada")
     since = checkpoint()
     send_sigterm()
     expect since.exit_codes() == [0]

@@ -1,5 +1,6 @@
 // The commands of the bench's owner. README.md lists them.
 import ./bench { Board, Name }
+import ./board_keys
 import ./evidence { FaultLimit }
 import ./rejection { Rejection }
 import ./reports
@@ -8,7 +9,7 @@ import ./state
 // Carries out a request, and returns the reply.
 pub fn respond(words: [Str]) -> Text {
   match words {
-    ["ADD", name] => add(parse_name(name))
+    ["ADD", name, key] => add(parse_board(name, key))
     ["LIMIT", limit] => set_fault_limit(FaultLimit.of(parse_number(limit)) else fail Rejection.bad)
     ["STATUS"] => state.query(reports.status)
     ["EXPLAIN"] => explain(0)
@@ -21,10 +22,14 @@ pub fn respond(words: [Str]) -> Text {
 
 fn parse_name(word: Str) -> Name { Name.of(word) else fail Rejection.bad }
 
+fn parse_board(name: Str, key: Str) -> Board {
+  Board { name: parse_name(name), key: board_keys.hash_of(key) else fail Rejection.bad }
+}
+
 fn parse_number(word: Str) -> Int { word.parse_digits(10) else fail Rejection.bad }
 
-fn add(name: Name) -> Text {
-  state.change(bench => bench.add(Board { name }))
+fn add(board: Board) -> Text {
+  state.change(bench => bench.add(board))
   "OK"
 }
 

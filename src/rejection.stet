@@ -1,10 +1,11 @@
 // Why a request was rejected. The client gets "ERR" and the case's name.
 pub type Rejection =
   | unknown  // There's no such command.
-  | denied   // The client hasn't signed in, or its token is wrong.
+  | denied   // The client hasn't signed in, or its token or key is wrong.
   | busy     // The server can't serve this client now.
   | bad      // An argument is missing, extra, malformed or out of range.
   | exists   // A board already has that name.
+  | taken    // Another board has that key.
   | full     // The bench has no free seat.
 
 // After these, the client's later lines mustn't run as commands. It may be speaking another

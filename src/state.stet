@@ -4,6 +4,7 @@ import server/rules
 import server/saved_state
 import server/store
 import ./bench { Bench }
+import ./board_keys { KeyHash }
 import ./rejection { Rejection }
 
 pub type State { bench: Bench = Bench.new() }
@@ -28,3 +29,5 @@ pub fn query<T: Copy + Owned>(ask: pure fn(Bench) -> T uses nothing) -> T {
   saved = database.state()
   cores.compute(() => ask(saved.bench)) else fail Rejection.busy
 }
+
+pub fn knows_key(key: KeyHash) -> Bool { database.state().bench.seat_with_key(key) is not none }

@@ -5,8 +5,10 @@ import tasks
 import server/auth_throttle
 import server/config
 import server/listener
+import ./board_keys { KeyHash }
 import ./owner
 import ./rejection { Rejection }
+import ./state
 
 const max_line_size = 256
 
@@ -17,7 +19,7 @@ pub const options: listener.Options = listener.Options {
   limits: tasks.Limits { cpu: :per_slice(10s), memory: 16 << 20 },
 }
 
-type Caller = owner
+type Caller = owner | board(KeyHash)
 
 pub fn handle_connection(edit connection: listener.Connection, owner_tokens: config.Tokens) {
   serve(edit connection, owner_tokens) catch e {
@@ -61,6 +63,11 @@ fn sign_in(socket: net.Conn, words: [Str], owner_tokens: config.Tokens) -> Calle
       :invalid => fail Rejection.denied
       :try_later => fail Rejection.busy
     }
+    ["BOARD", key] => {
+      hash = board_keys.hash_of(key) else fail Rejection.denied
+      if not state.knows_key(hash) { fail Rejection.denied }
+      :board(hash)
+    }
     else => fail Rejection.denied
   }
 }
@@ -68,6 +75,7 @@ fn sign_in(socket: net.Conn, words: [Str], owner_tokens: config.Tokens) -> Calle
 fn respond(caller: Caller, words: [Str]) -> Text {
   match caller {
     :owner => owner.respond(words)
+    :board(_) => fail Rejection.unknown
   }
 }
 

@@ -1,0 +1,12 @@
+// A board signs in with a key, so that a broken one can't speak for its neighbors. Only the key's
+// hash is kept.
+import sha256
+
+const min_key_size = 16
+
+pub type KeyHash = [u8; 32]
+
+// Returns none if the key is so short that a board could hit on it.
+pub fn hash_of(key: Str) -> KeyHash? {
+  if key.size < min_key_size { none } else { sha256.sha256(key) }
+}
