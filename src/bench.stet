@@ -1,8 +1,8 @@
-// The boards on the bench. Other modules can't write its fields, and each method makes its own
-// checks.
+// The boards on the bench, the tests that they were given and their verdicts. Other modules can't
+// write its fields, and each method makes its own checks.
 import bytes { Bytes }
 import ./board_keys { KeyHash }
-import ./evidence { Evidence, FaultLimit }
+import ./evidence { Evidence, FaultLimit, Outcome, Test, Verdict }
 import ./rejection { Rejection }
 import ./seats { Seat, SeatSet, seat_count }
 
@@ -14,9 +14,15 @@ fn is_name(text: Str) -> Bool {
 
 pub data Board { name: Name, key: KeyHash }
 
+// Identifies a test that was handed out. No ticket is ever used for a second test.
+pub type Ticket = distinct Int
+
 pub type Bench {
   pub readonly boards: Map<Seat, Board> = Map(),
   pub readonly fault_limit: FaultLimit = 3,
+  pub readonly assignments: Map<Ticket, Test> = Map(),
+  pub readonly verdicts: List<Verdict> = [],
+  tickets_issued: Int = 0,
 }
 
 pub Bench is Bytes
@@ -37,7 +43,7 @@ pub fn Bench.evidence(self) -> Evidence {
   var boards = SeatSet {}
   for seat, _ in @boards { boards = boards.plus(seat) }
 
-  Evidence { boards, fault_limit: @fault_limit, verdicts: [] }
+  Evidence { boards, fault_limit: @fault_limit, verdicts: @verdicts }
 }
 
 pub fn Bench.set_fault_limit(edit self, fault_limit: FaultLimit) { @fault_limit = fault_limit }
@@ -55,4 +61,24 @@ fn Bench.free_seat(self) -> Seat? {
   }
 
   none
+}
+
+// Returns the ticket for a test. A test that was handed out before keeps its ticket, so a board
+// that asks over and over can't fill the bench.
+pub fn Bench.assign(edit self, test: Test) -> Ticket {
+  for ticket, assigned in @assignments {
+    if assigned == test { return ticket }
+  }
+
+  @tickets_issued += 1
+  ticket = Ticket(@tickets_issued)
+  @assignments[ticket] = test
+  ticket
+}
+
+// A report may be repeated safely. If a board changes its story, both verdicts stand.
+pub fn Bench.record(edit self, reporter: Seat, ticket: Ticket, outcome: Outcome) {
+  test = @assignments.get(ticket) else fail Rejection.stale
+  if test.tester != reporter { fail Rejection.stale }
+  @verdicts.push_unique(Verdict { test, outcome })
 }

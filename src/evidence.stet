@@ -7,13 +7,15 @@ pub type FaultLimit = Int where 0 <= it <= 5
 
 pub type Outcome = passed | failed
 
-pub data Verdict { tester: Seat, subject: Seat, outcome: Outcome }
+pub data Test { tester: Seat, subject: Seat }
+
+pub data Verdict { test: Test, outcome: Outcome }
 
 pub data Evidence { boards: SeatSet, fault_limit: FaultLimit, verdicts: List<Verdict> }
 
 // Whether this could have been said if just these boards were faulty.
 pub fn Verdict.fits(self, faulty: SeatSet) -> Bool {
-  faulty.has(@tester) or faulty.has(@subject) == (@outcome is :failed)
+  faulty.has(@test.tester) or faulty.has(@test.subject) == (@outcome is :failed)
 }
 
 // Returns each set of boards, within the fault limit, whose being faulty would explain every

@@ -1,5 +1,5 @@
 // Helpers for writing small benches in tests. The boards are the letters a, b, c and so on.
-import ./evidence { Evidence, FaultLimit, Verdict }
+import ./evidence { Evidence, FaultLimit, Test, Verdict }
 import ./seats { Seat, SeatSet, seat_count }
 
 pub fn seat_of(letter: u8) -> Seat { Int(letter - 'a') }
@@ -26,5 +26,5 @@ pub fn evidence_of(boards: Str, fault_limit: FaultLimit, verdicts: Str) -> Evide
 
 fn verdict_of(word: Str) -> Verdict {
   outcome: evidence.Outcome = if word[1] == '+' { :passed } else { :failed }
-  Verdict { tester: seat_of(word[0]), subject: seat_of(word[2]), outcome }
+  Verdict { test: Test { tester: seat_of(word[0]), subject: seat_of(word[2]) }, outcome }
 }

@@ -1,4 +1,5 @@
 // These tests run the real main on a simulated network, disk and clock.
+import tasks
 import server/scenarios { checkpoint, power_loss, send_sigterm, start, write_bytes }
 
 with scenarios
@@ -103,6 +104,102 @@ test "the owner is told the best test, once there are two boards" {
     expect send("owner", "SUGGEST") == "NONE"
     add_board("bo")
     expect send("owner", "SUGGEST") == "OK ada bo 1"
+  })
+}
+
+// Seats ada, bo and cy, of which one may be faulty.
+fn with_three_boards(scenario: fn()) {
+  with_server(() => {
+    expect send("owner", "LIMIT 1") == "OK"
+    for name in ["ada", "bo", "cy"] { add_board(name) }
+    scenario()
+  })
+}
+
+// Returns the last three lines of the status, with slashes between.
+fn standings() -> Text { send("owner", "STATUS").lines().last_items(3).join("/") }
+
+test "two reports condemn a board" {
+  with_three_boards(() => {
+    expect send("ada", "NEXT") == "TEST 1 bo"
+    expect send("ada", "REPORT 1 FAIL") == "OK"
+    expect standings() == "cleared cy/condemned/uncertain ada bo"
+    expect send("owner", "EXPLAIN") == "OK 2\nfaulty ada\nfaulty bo"
+    expect send("owner", "SUGGEST") == "OK cy ada 1"
+
+    expect send("cy", "NEXT") == "TEST 2 ada"
+    expect send("cy", "REPORT 2 PASS") == "OK"
+    expect standings() == "cleared ada cy/condemned bo/uncertain"
+    expect send("owner", "VERDICTS") == "OK 2\nada failed bo\ncy passed ada"
+    expect send("bo", "NEXT") == "WAIT"
+  })
+}
+
+test "a request that's repeated changes nothing" {
+  with_three_boards(() => {
+    for _ in 0..2 { expect send("ada", "NEXT") == "TEST 1 bo" }
+    for _ in 0..2 { expect send("ada", "REPORT 1 PASS") == "OK" }
+    expect send("owner", "VERDICTS") == "OK 1\nada passed bo"
+  })
+}
+
+test "a board that changes its story condemns itself" {
+  with_three_boards(() => {
+    expect send("ada", "NEXT") == "TEST 1 bo"
+    for outcome in ["FAIL", "PASS"] { expect send("ada", "REPORT 1 {outcome}") == "OK" }
+    expect standings() == "cleared bo cy/condemned ada/uncertain"
+  })
+}
+
+test "a board can report only its own tests, and only in the right form" {
+  with_three_boards(() => {
+    expect send("ada", "NEXT") == "TEST 1 bo"
+    for ticket in [0, 1, 2] { expect send("cy", "REPORT {ticket} FAIL") == "ERR stale" }
+    for request in ["NEXT bo", "REPORT 1", "REPORT 1 MAYBE", "REPORT -1 PASS", "REPORT bo FAIL"] {
+      expect send("ada", request) == "ERR bad"
+    }
+
+    expect send("owner", "REPORT 1 FAIL") == "ERR unknown"
+    sign_in_owner("again")
+    expect send("again", "VERDICTS") == "OK 0"
+  })
+}
+
+test "when no explanation fits, the server says so until the limit is raised" {
+  with_three_boards(() => {
+    expect send("ada", "NEXT") == "TEST 1 bo"
+    expect send("ada", "REPORT 1 FAIL") == "OK"
+    expect send("owner", "LIMIT 0") == "OK"
+    for request in ["STATUS", "EXPLAIN", "SUGGEST"] {
+      expect send("owner", request) == "UNEXPLAINED 0"
+    }
+
+    expect send("cy", "NEXT") == "WAIT"
+
+    expect send("owner", "LIMIT 1") == "OK"
+    expect standings() == "cleared cy/condemned/uncertain ada bo"
+  })
+}
+
+// Has a board run tests until it's told to wait. A faulty one says the opposite of the truth.
+fn work(name: Str, faulty: [Str]) {
+  loop {
+    reply = send(name, "NEXT")
+    if reply == "WAIT" { return }
+    ["TEST", ticket, subject] = reply.words().list() else panic("the reply was {reply}")
+    outcome = if faulty.has(name) == faulty.has(subject) { "PASS" } else { "FAIL" }
+    expect send(name, "REPORT {ticket} {outcome}") == "OK"
+  }
+}
+
+test "boards that all work at once find the liar" {
+  with_three_boards(() => {
+    simulate(only: [], () => {
+      _ = tasks.map(["ada", "bo", "cy"], name => work(name, ["bo"]))
+    })
+
+    expect standings() == "cleared ada cy/condemned bo/uncertain"
+    expect send("owner", "SUGGEST") == "NONE"
   })
 }
 

@@ -15,7 +15,8 @@ pub fn respond(words: [Str]) -> Text {
     ["EXPLAIN"] => explain(0)
     ["EXPLAIN", skipped] => explain(Size.of(parse_number(skipped)) else fail Rejection.bad)
     ["SUGGEST"] => state.query(reports.suggestion)
-    ["ADD" | "LIMIT" | "STATUS" | "EXPLAIN" | "SUGGEST", ..] => fail Rejection.bad
+    ["VERDICTS"] => state.query(reports.verdicts)
+    ["ADD" | "LIMIT" | "STATUS" | "EXPLAIN" | "SUGGEST" | "VERDICTS", ..] => fail Rejection.bad
     else => fail Rejection.unknown
   }
 }

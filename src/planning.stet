@@ -4,10 +4,8 @@
 // the one that rules out the most, whatever its outcome. Those that may rule out none come last,
 // but they still matter. The others always leave an explanation standing, so they'd never show that
 // more boards are broken than the limit allows.
-import ./evidence { Evidence, Outcome, Verdict }
-import ./seats { Seat, SeatSet }
-
-pub data Test { tester: Seat, subject: Seat }
+import ./evidence { Evidence, Outcome, Test, Verdict }
+import ./seats { SeatSet }
 
 pub type Plan = run(test: Test, sure_to_rule_out: Int) | nothing_useful | unexplained
 
@@ -30,14 +28,11 @@ fn new_tests(evidence: Evidence, testers: SeatSet) -> List<Test> {
   seats = evidence.boards.seats()
   seats
     .flat_map(tester => seats.map(subject => Test { tester, subject }))
-    .filter(test => testers.has(test.tester) and test.is_new(evidence))
+    .filter(test => testers.has(test.tester) and is_new(test, evidence))
 }
 
-fn Test.is_new(self, evidence: Evidence) -> Bool {
-  @tester != @subject
-    and not evidence.verdicts.any(
-      verdict => verdict.tester == @tester and verdict.subject == @subject
-    )
+fn is_new(test: Test, evidence: Evidence) -> Bool {
+  test.tester != test.subject and not evidence.verdicts.any(verdict => verdict.test == test)
 }
 
 fn forecast(explanations: [SeatSet], test: Test) -> Forecast {
@@ -49,7 +44,7 @@ fn forecast(explanations: [SeatSet], test: Test) -> Forecast {
 }
 
 fn count_ruled_out(explanations: [SeatSet], test: Test, outcome: Outcome) -> Int {
-  verdict = Verdict { tester: test.tester, subject: test.subject, outcome }
+  verdict = Verdict { test, outcome }
   explanations.count(faulty => not verdict.fits(faulty))
 }
 
@@ -58,6 +53,6 @@ fn Forecast.at_worst(self) -> Int { min(@if_passed, @if_failed) }
 // A tie goes to the tester that's healthy in more explanations, and then to the subject that has
 // been tested least.
 fn Forecast.merit(self, evidence: Evidence) -> (Int, Int, Int) {
-  times_tested = evidence.verdicts.count(verdict => verdict.subject == @test.subject)
+  times_tested = evidence.verdicts.count(verdict => verdict.test.subject == @test.subject)
   (@at_worst(), @if_passed + @if_failed, -times_tested)
 }

@@ -3,6 +3,7 @@ import sim
 import ./diagnosis { diagnose }
 import ./evidence { FaultLimit }
 import ./examples { evidence_of, letters_of, set_of }
+import ./seats { Seat }
 
 // Returns the tester, the subject, and how many explanations the test is sure to rule out.
 fn pick(boards: Str, fault_limit: FaultLimit, verdicts: Str, testers: Str) -> Text {
@@ -56,7 +57,7 @@ fn investigate(
     }
 
     outcome: Outcome = if passes { :passed } else { :failed }
-    known.verdicts.push(Verdict { tester: test.tester, subject: test.subject, outcome })
+    known.verdicts.push(Verdict { test, outcome })
   }
 
   known

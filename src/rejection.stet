@@ -6,6 +6,7 @@ pub type Rejection =
   | bad      // An argument is missing, extra, malformed or out of range.
   | exists   // A board already has that name.
   | taken    // Another board has that key.
+  | stale    // This board has no test with that ticket.
   | full     // The bench has no free seat.
 
 // After these, the client's later lines mustn't run as commands. It may be speaking another

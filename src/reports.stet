@@ -26,6 +26,14 @@ pub fn explanations(bench: Bench, skipped: Size) -> Text {
   listing(page.map(faulty => line_of_names(bench, "faulty", faulty.seats())))
 }
 
+// Lists the verdicts, the oldest first.
+pub fn verdicts(bench: Bench) -> Text {
+  listing(bench.verdicts.map(verdict => {
+    test = verdict.test
+    "{bench.name_at(test.tester)} {verdict.outcome.name} {bench.name_at(test.subject)}"
+  }))
+}
+
 pub fn suggestion(bench: Bench) -> Text {
   evidence = bench.evidence()
   match planning.plan(evidence, evidence.boards) {

@@ -5,6 +5,7 @@ import tasks
 import server/auth_throttle
 import server/config
 import server/listener
+import ./board
 import ./board_keys { KeyHash }
 import ./owner
 import ./rejection { Rejection }
@@ -75,7 +76,7 @@ fn sign_in(socket: net.Conn, words: [Str], owner_tokens: config.Tokens) -> Calle
 fn respond(caller: Caller, words: [Str]) -> Text {
   match caller {
     :owner => owner.respond(words)
-    :board(_) => fail Rejection.unknown
+    :board(key) => board.respond(key, words)
   }
 }
 
