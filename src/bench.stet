@@ -31,6 +31,14 @@ pub fn Bench.new() -> Bench { Bench {} }
 
 pub fn Bench.name_at(self, seat: Seat) -> Name { @boards[seat].name }
 
+pub fn Bench.seat_named(self, name: Name) -> Seat? {
+  for seat, board in @boards {
+    if board.name == name { return seat }
+  }
+
+  none
+}
+
 pub fn Bench.seat_with_key(self, key: KeyHash) -> Seat? {
   for seat, board in @boards {
     if board.key == key { return seat }
@@ -49,7 +57,7 @@ pub fn Bench.evidence(self) -> Evidence {
 pub fn Bench.set_fault_limit(edit self, fault_limit: FaultLimit) { @fault_limit = fault_limit }
 
 pub fn Bench.add(edit self, take board: Board) {
-  if @boards.any((_, other) => other.name == board.name) { fail Rejection.exists }
+  if @seat_named(board.name) is not none { fail Rejection.exists }
   if @seat_with_key(board.key) is not none { fail Rejection.taken }
   seat = @free_seat() else fail Rejection.full
   @boards[seat] = board
@@ -61,6 +69,26 @@ fn Bench.free_seat(self) -> Seat? {
   }
 
   none
+}
+
+// Puts a board in the place of the one that has its name. It may keep the key, as after a repair.
+pub fn Bench.replace(edit self, take board: Board) {
+  seat = @seat_named(board.name) else fail Rejection.missing
+  if @seat_with_key(board.key) is some(holder) and holder != seat { fail Rejection.taken }
+  @forget(seat)
+  @boards[seat] = board
+}
+
+pub fn Bench.remove(edit self, name: Name) {
+  seat = @seat_named(name) else fail Rejection.missing
+  @forget(seat)
+  _ = @boards.swap_remove(seat)
+}
+
+// The assignments go too, or a late report on the old board would count against the new one.
+fn Bench.forget(edit self, seat: Seat) {
+  @verdicts.retain(verdict => not verdict.test.involves(seat))
+  @assignments.retain((_, test) => not test.involves(seat))
 }
 
 // Returns the ticket for a test. A test that was handed out before keeps its ticket, so a board

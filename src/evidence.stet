@@ -9,6 +9,8 @@ pub type Outcome = passed | failed
 
 pub data Test { tester: Seat, subject: Seat }
 
+pub fn Test.involves(self, seat: Seat) -> Bool { @tester == seat or @subject == seat }
+
 pub data Verdict { test: Test, outcome: Outcome }
 
 pub data Evidence { boards: SeatSet, fault_limit: FaultLimit, verdicts: List<Verdict> }

@@ -203,6 +203,80 @@ test "boards that all work at once find the liar" {
   })
 }
 
+test "replacing a board discards the verdicts by and about it, and no others" {
+  with_three_boards(() => {
+    for name in ["bo", "ada", "cy"] { work(name, ["bo"]) }
+    before = send("owner", "VERDICTS").lines().map(line => "{line}")
+    expect before.has("bo failed ada") and before.has("ada failed bo")
+
+    expect send("owner", "REPLACE bo {key_of("new-bo")}") == "OK"
+    expect send("owner", "VERDICTS") == "OK 2\nada passed cy\ncy passed ada"
+    expect standings() == "cleared ada cy/condemned/uncertain bo"
+
+    work("ada", [])
+    expect standings() == "cleared ada bo cy/condemned/uncertain"
+  })
+}
+
+test "a test that began before a replacement doesn't count" {
+  with_three_boards(() => {
+    expect send("ada", "NEXT") == "TEST 1 bo"
+    replaced = each("ada", "bo")
+    expect send("owner", "REPLACE {replaced} {key_of(replaced)}") == "OK"
+    expect send("ada", "NEXT") == "TEST 2 bo"
+    expect send("ada", "REPORT 1 FAIL") == "ERR stale"
+    expect send("owner", "VERDICTS") == "OK 0"
+  })
+}
+
+test "a report that races with a replacement leaves no verdict" {
+  with_three_boards(() => {
+    expect send("ada", "NEXT") == "TEST 1 bo"
+    (reported, replaced) = simulate(
+      only: [],
+      () => tasks.all(
+        () => send("ada", "REPORT 1 FAIL"),
+        () => send("owner", "REPLACE bo {key_of("new-bo")}"),
+      ),
+    )
+    expect reported is "OK" | "ERR stale"
+    expect replaced == "OK"
+    expect send("owner", "VERDICTS") == "OK 0"
+  })
+}
+
+test "a board that's gone is shut out, even on a connection that it had open" {
+  with_three_boards(() => {
+    expect send("owner", each("REPLACE bo {key_of("new-bo")}", "REMOVE bo")) == "OK"
+    reply = write_bytes("bo", "NEXT\n", 1s)
+    expect reply.bytes() == "ERR denied\n"
+    expect reply.is_closed()
+    expect send("bo again", "BOARD {key_of("bo")}") == "ERR denied"
+  })
+}
+
+test "a board that takes a removed board's seat inherits nothing" {
+  with_three_boards(() => {
+    expect send("ada", "NEXT") == "TEST 1 bo"
+    expect send("ada", "REPORT 1 FAIL") == "OK"
+    expect send("owner", "REMOVE bo") == "OK"
+    add_board("di")
+    expect send("ada", "REPORT 1 FAIL") == "ERR stale"
+    expect standings() == "cleared/condemned/uncertain ada cy di"
+  })
+}
+
+test "a replacement that's rejected discards nothing" {
+  with_three_boards(() => {
+    expect send("ada", "NEXT") == "TEST 1 bo"
+    expect send("ada", "REPORT 1 FAIL") == "OK"
+    expect send("owner", "REPLACE bo {key_of("cy")}") == "ERR taken"
+    expect send("owner", "REPLACE di {key_of("di")}") == "ERR missing"
+    expect send("owner", "REMOVE di") == "ERR missing"
+    expect send("owner", "VERDICTS") == "OK 1\nada failed bo"
+  })
+}
+
 test "a malformed request is rejected, and the connection carries on" {
   with_server(() => {
     for request in [

@@ -1,5 +1,5 @@
 // The commands of the bench's owner. README.md lists them.
-import ./bench { Board, Name }
+import ./bench { Bench, Board, Name }
 import ./board_keys
 import ./evidence { FaultLimit }
 import ./rejection { Rejection }
@@ -9,14 +9,17 @@ import ./state
 // Carries out a request, and returns the reply.
 pub fn respond(words: [Str]) -> Text {
   match words {
-    ["ADD", name, key] => add(parse_board(name, key))
-    ["LIMIT", limit] => set_fault_limit(FaultLimit.of(parse_number(limit)) else fail Rejection.bad)
+    ["ADD", name, key] => update(bench => bench.add(parse_board(name, key)))
+    ["REPLACE", name, key] => update(bench => bench.replace(parse_board(name, key)))
+    ["REMOVE", name] => update(bench => bench.remove(parse_name(name)))
+    ["LIMIT", limit] => update(bench => bench.set_fault_limit(parse_fault_limit(limit)))
     ["STATUS"] => state.query(reports.status)
     ["EXPLAIN"] => explain(0)
     ["EXPLAIN", skipped] => explain(Size.of(parse_number(skipped)) else fail Rejection.bad)
     ["SUGGEST"] => state.query(reports.suggestion)
     ["VERDICTS"] => state.query(reports.verdicts)
-    ["ADD" | "LIMIT" | "STATUS" | "EXPLAIN" | "SUGGEST" | "VERDICTS", ..] => fail Rejection.bad
+    ["ADD" | "REPLACE" | "REMOVE" | "LIMIT" | "STATUS" | "EXPLAIN" | "SUGGEST" | "VERDICTS", ..] =>
+      fail Rejection.bad
     else => fail Rejection.unknown
   }
 }
@@ -29,13 +32,12 @@ fn parse_board(name: Str, key: Str) -> Board {
 
 fn parse_number(word: Str) -> Int { word.parse_digits(10) else fail Rejection.bad }
 
-fn add(board: Board) -> Text {
-  state.change(bench => bench.add(board))
-  "OK"
+fn parse_fault_limit(word: Str) -> FaultLimit {
+  FaultLimit.of(parse_number(word)) else fail Rejection.bad
 }
 
-fn set_fault_limit(fault_limit: FaultLimit) -> Text {
-  state.change(bench => bench.set_fault_limit(fault_limit))
+fn update(make_edit: pure fn(edit Bench) fails Rejection uses nothing) -> Text {
+  state.change(make_edit)
   "OK"
 }
 

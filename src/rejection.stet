@@ -5,6 +5,7 @@ pub type Rejection =
   | busy     // The server can't serve this client now.
   | bad      // An argument is missing, extra, malformed or out of range.
   | exists   // A board already has that name.
+  | missing  // No board has that name.
   | taken    // Another board has that key.
   | stale    // This board has no test with that ticket.
   | full     // The bench has no free seat.
