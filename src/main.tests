@@ -1,6 +1,6 @@
 // These tests run the real main on a simulated network, disk and clock.
 import tasks
-import server/scenarios { checkpoint, power_loss, send_sigterm, start, write_bytes }
+import server/scenarios { checkpoint, power_loss, send_sigterm, set_disk_fault, start, write_bytes }
 
 with scenarios
 
@@ -274,6 +274,62 @@ test "a replacement that's rejected discards nothing" {
     expect send("owner", "REPLACE di {key_of("di")}") == "ERR missing"
     expect send("owner", "REMOVE di") == "ERR missing"
     expect send("owner", "VERDICTS") == "OK 1\nada failed bo"
+  })
+}
+
+test "verdicts, tickets, keys and the limit survive a power cut" {
+  with_three_boards(() => {
+    expect send("ada", "NEXT") == "TEST 1 bo"
+    expect send("ada", "REPORT 1 FAIL") == "OK"
+    expect send("cy", "NEXT") == "TEST 2 ada"
+
+    power_loss()
+    start([])
+    expect send("cy again", "BOARD {key_of("cy")}") == "OK"
+    expect send("cy again", "REPORT 2 PASS") == "OK"
+    expect send("cy again", "NEXT") == "TEST 3 bo"
+    sign_in_owner("after")
+    expect send("after", "EXPLAIN") == "OK 1\nfaulty bo"
+  })
+}
+
+test "a verdict that can't be saved doesn't count, and can be sent again" {
+  with_three_boards(() => {
+    expect send("ada", "NEXT") == "TEST 1 bo"
+    set_disk_fault(:full)
+    expect send("ada", "REPORT 1 FAIL") == "ERR down"
+    expect send("owner", "VERDICTS") == "OK 0"
+
+    set_disk_fault(:ok)
+    expect send("ada again", "BOARD {key_of("ada")}") == "OK"
+    expect send("ada again", "REPORT 1 FAIL") == "OK"
+    expect send("owner", "VERDICTS") == "OK 1\nada failed bo"
+  })
+}
+
+// These two run many times, with a crash, a power cut or a bad disk at each write and sync in turn.
+test "whatever fails, a confirmed verdict is kept" {
+  with_three_boards(() => {
+    expect send("ada", "NEXT") == "TEST 1 bo"
+    reply = simulate(() => send("ada", "REPORT 1 FAIL"))
+
+    sign_in_owner("after")
+    verdicts = send("after", "VERDICTS")
+    expect verdicts == "OK 1\nada failed bo" or (verdicts == "OK 0" and reply != "OK")
+  })
+}
+
+test "whatever fails, a replacement happens whole or not at all, and a confirmed one is kept" {
+  with_three_boards(() => {
+    expect send("ada", "NEXT") == "TEST 1 bo"
+    expect send("ada", "REPORT 1 FAIL") == "OK"
+    reply = simulate(() => send("owner", "REPLACE bo {key_of("new-bo")}"))
+
+    sign_in_owner("after")
+    found = (send("after", "VERDICTS"), send("new-bo", "BOARD {key_of("new-bo")}"))
+    was_saved = found.0 == "OK 0" and found.1 == "OK"
+    was_dropped = found.0 == "OK 1\nada failed bo" and found.1 == "ERR denied"
+    expect was_saved or (was_dropped and reply != "OK")
   })
 }
 
