@@ -1,0 +1,101 @@
+// Runs the built server with a full bench: 32 boards that all work at once, five of which lie.
+//
+// It starts in an empty folder, with the program's path in PROGRAM and a free port in PORT.
+import exec
+import net
+import settings
+import tasks
+import unix
+import server/listener
+
+const owner_token: Literal = "0123456789abcdef0123456789abcdef"
+const board_count = 32
+const faulty: List<Int> = [3, 10, 17, 24, 31]
+
+// Names are as long as they may be.
+fn name_of(board: Int) -> Text { board.zero_pad(32) }
+
+fn key_of(board: Int) -> Text { "key-{name_of(board)}" }
+
+type Client { socket: net.Conn, connection: listener.Connection }
+
+fn sign_in(port: net.Port, greeting: Str) -> Client {
+  socket = net.connect("127.0.0.1", port)
+  connection = listener.wrap_outgoing(socket.id(), 60s)
+  var client = Client { socket, connection }
+  client.command(greeting)
+  client
+}
+
+fn Client.read_line(edit self) -> Text { @connection.read_line(2_000).utf8_lossy() }
+
+fn Client.ask(edit self, request: Str) -> Text {
+  @connection.send("{request}\n")
+  @read_line()
+}
+
+fn Client.command(edit self, request: Str) { check(@ask(request), "OK") }
+
+fn Client.listing(edit self, request: Str) -> List<Text> {
+  reply = @ask(request)
+  count = reply.strip_prefix("OK ")?.to_int() else panic("{request} got {reply}")
+  var lines = List<Text>()
+  for _ in 0..count { lines.push(@read_line()) }
+  lines
+}
+
+fn check(found: Str, expected: Str) {
+  if found != expected { panic("expected {expected}, but found {found}") }
+}
+
+// Runs tests until there are no more. A faulty board says the opposite of the truth.
+fn work(port: net.Port, board: Int) {
+  var client = sign_in(port, "BOARD {key_of(board)}")
+  loop {
+    reply = client.ask("NEXT")
+    if reply == "WAIT" { return }
+    ["TEST", ticket, name] = reply.words().list() else panic("NEXT got {reply}")
+    subject = name.to_int() else panic("NEXT got {reply}")
+    outcome = if faulty.has(board) == faulty.has(subject) { "PASS" } else { "FAIL" }
+    client.command("REPORT {ticket} {outcome}")
+  }
+}
+
+fn try_a_full_bench(port: net.Port) {
+  var owner = sign_in(port, "OWNER {owner_token}")
+  owner.command("LIMIT 5")
+  for board in 0..board_count { owner.command("ADD {name_of(board)} {key_of(board)}") }
+
+  // There are never more explanations than now.
+  check(owner.listing("STATUS")[1], "explanations 242825")
+  check("{owner.listing("EXPLAIN 242800").size}", "25")
+  check(owner.ask("SUGGEST"), "OK {name_of(0)} {name_of(1)} 31931")
+
+  _ = tasks.map_index(board_count, board => work(port, board))
+  status = owner.listing("STATUS")
+  check(status[3], "condemned {faulty.map(name_of).join(" ")}")
+  check(status[4], "uncertain")
+  check(owner.ask("SUGGEST"), "NONE")
+
+  owner.command("REPLACE {name_of(31)} {key_of(31)}")
+  check(owner.listing("STATUS")[4], "uncertain {name_of(31)}")
+  if owner.listing("VERDICTS").any(line => line.contains(name_of(31))) { panic("a verdict stayed") }
+}
+
+fn main() {
+  program = Env.get("PROGRAM") else panic("PROGRAM isn't set")
+  port = settings.port("PORT") else panic("PORT isn't set")
+  command = exec.any_program(program, ["--listen", "127.0.0.1:{port}"])
+  tokens = exec.EnvVar { name: "OWNER_TOKENS", value: "me:{owner_token}" }
+  start = exec.Start { output: :pipe, error: :inherit, settings: [tokens] }
+  :started(server) = exec.start(command, start) else panic("the server didn't start")
+  if Exec.stream(server, :output)?.next() is none { panic("the server didn't start") }
+
+  try_a_full_bench(port)
+
+  // On Windows, :term is a kill.
+  stopped = exec.stop(server, :term, 10s)
+  if stopped is not :exited(0) and Process.system() is not :windows {
+    panic("the server didn't stop cleanly")
+  }
+}
