@@ -15,6 +15,22 @@ pub data Verdict { test: Test, outcome: Outcome }
 
 pub data Evidence { boards: SeatSet, fault_limit: FaultLimit, verdicts: List<Verdict> }
 
+// Whether a verdict is what a tester that tells the truth would say, if just these boards are
+// faulty.
+pub spec fn Verdict.is_true(self, faulty: SeatSet) -> Bool {
+  match @outcome {
+    :passed => not faulty.has(@test.subject)
+    :failed => faulty.has(@test.subject)
+  }
+}
+
+// What it means to be an explanation: few enough boards are faulty, and the rest told the truth.
+pub spec fn Evidence.is_explained_by(self, faulty: SeatSet) -> Bool {
+  faulty.is_subset_of(@boards)
+    and faulty.size() <= @fault_limit
+    and every verdict in @verdicts { faulty.has(verdict.test.tester) or verdict.is_true(faulty) }
+}
+
 // Whether this could have been said if just these boards were faulty.
 pub fn Verdict.fits(self, faulty: SeatSet) -> Bool {
   faulty.has(@test.tester) or faulty.has(@test.subject) == (@outcome is :failed)
@@ -23,5 +39,7 @@ pub fn Verdict.fits(self, faulty: SeatSet) -> Bool {
 // Returns each set of boards, within the fault limit, whose being faulty would explain every
 // verdict.
 pub fn Evidence.explanations(self) -> List<SeatSet> {
+  claim every faulty: SeatSet { result.has(faulty) == @is_explained_by(faulty) }
+
   @boards.subsets(@fault_limit).filter(faulty => @verdicts.all(verdict => verdict.fits(faulty)))
 }
