@@ -5,7 +5,7 @@
 // but they still matter. The others always leave an explanation standing, so they'd never show that
 // more boards are broken than the limit allows.
 import ./evidence { Evidence, Outcome, Test, Verdict }
-import ./seats { SeatSet }
+import ./seats { Seat, SeatSet }
 
 pub type Plan = run(test: Test, sure_to_rule_out: Int) | nothing_useful | unexplained
 
@@ -14,21 +14,79 @@ data Forecast { test: Test, if_passed: Int, if_failed: Int }
 
 // Picks the best test that one of `testers` could run.
 pub fn plan(evidence: Evidence, testers: SeatSet) -> Plan {
+  claim (result is :unexplained) == every faulty: SeatSet { not evidence.is_explained_by(faulty) }
+  claim if result is :run(test, _) {
+    testers.has(test.tester) and is_useful(test, evidence)
+  } else {
+    every test: Test { not (testers.has(test.tester) and is_useful(test, evidence)) }
+  }
+
+  // No other test is sure to rule out more.
+  claim if result is :run(best, count) {
+    count == ruled_out_at_worst(best, evidence.explanations()) and every test: Test {
+      if testers.has(test.tester) and is_useful(test, evidence) {
+        ruled_out_at_worst(test, evidence.explanations()) <= count
+      }
+    }
+  }
+
   explanations = evidence.explanations()
   if explanations.is_empty() { return :unexplained }
 
-  useful = new_tests(evidence, testers)
-    .map(test => forecast(explanations, test))
-    .filter(each => each.if_passed > 0 or each.if_failed > 0)
-  best = useful.max_by(each => each.merit(evidence)) else return :nothing_useful
+  best = best_of(new_tests(evidence, testers), explanations, evidence.verdicts)
+    else return :nothing_useful
   :run(best.test, best.at_worst())
 }
 
+// Returns none if no test could rule out any of the explanations.
+fn best_of(tests: [Test], explanations: [SeatSet], verdicts: [Verdict]) -> Forecast? {
+  claim if result is some(best) {
+    tests.has(best.test)
+      and could_rule_out(best.test, explanations)
+      and best.at_worst() == ruled_out_at_worst(best.test, explanations)
+      and every test in tests {
+        if could_rule_out(test, explanations) {
+          ruled_out_at_worst(test, explanations) <= best.at_worst()
+        }
+      }
+  } else {
+    every test in tests { not could_rule_out(test, explanations) }
+  }
+
+  tests
+    .map(test => forecast(explanations, test))
+    .filter(each => each.if_passed > 0 or each.if_failed > 0)
+    .max_by(each => each.merit(verdicts))
+}
+
 fn new_tests(evidence: Evidence, testers: SeatSet) -> List<Test> {
-  seats = evidence.boards.seats()
-  seats
-    .flat_map(tester => seats.map(subject => Test { tester, subject }))
+  claim every test: Test {
+    result.has(test)
+      == (testers.has(test.tester)
+        and evidence.boards.has(test.tester)
+        and evidence.boards.has(test.subject)
+        and is_new(test, evidence))
+  }
+
+  every_pair(evidence.boards.seats())
     .filter(test => testers.has(test.tester) and is_new(test, evidence))
+}
+
+fn every_pair(seats: [Seat]) -> List<Test> {
+  claim every test: Test {
+    result.has(test) == (seats.has(test.tester) and seats.has(test.subject))
+  }
+
+  var pairs = List<Test>()
+  for at, tester in seats {
+    invariant every test: Test {
+      pairs.has(test) == (seats[..at].has(test.tester) and seats.has(test.subject))
+    }
+
+    pairs += seats.map(subject => Test { tester, subject })
+  }
+
+  pairs
 }
 
 fn is_new(test: Test, evidence: Evidence) -> Bool {
@@ -36,6 +94,9 @@ fn is_new(test: Test, evidence: Evidence) -> Bool {
 }
 
 fn forecast(explanations: [SeatSet], test: Test) -> Forecast {
+  claim result.test == test and result.at_worst() == ruled_out_at_worst(test, explanations)
+  claim (result.if_passed > 0 or result.if_failed > 0) == could_rule_out(test, explanations)
+
   Forecast {
     test,
     if_passed: count_ruled_out(explanations, test, :passed),
@@ -44,6 +105,8 @@ fn forecast(explanations: [SeatSet], test: Test) -> Forecast {
 }
 
 fn count_ruled_out(explanations: [SeatSet], test: Test, outcome: Outcome) -> Int {
+  claim result == explanations.count(faulty => rules_out(test, outcome, faulty))
+
   verdict = Verdict { test, outcome }
   explanations.count(faulty => not verdict.fits(faulty))
 }
@@ -52,7 +115,37 @@ fn Forecast.at_worst(self) -> Int { min(@if_passed, @if_failed) }
 
 // A tie goes to the tester that's healthy in more explanations, and then to the subject that has
 // been tested least.
-fn Forecast.merit(self, evidence: Evidence) -> (Int, Int, Int) {
-  times_tested = evidence.verdicts.count(verdict => verdict.test.subject == @test.subject)
+fn Forecast.merit(self, verdicts: [Verdict]) -> (Int, Int, Int) {
+  times_tested = verdicts.count(verdict => verdict.test.subject == @test.subject)
   (@at_worst(), @if_passed + @if_failed, -times_tested)
+}
+
+// ## The terms of the claims
+
+spec fn rules_out(test: Test, outcome: Outcome, faulty: SeatSet) -> Bool {
+  not faulty.has(test.tester) and not Verdict { test, outcome }.is_true(faulty)
+}
+
+spec fn could_rule_out(test: Test, explanations: [SeatSet]) -> Bool {
+  any faulty in explanations {
+    rules_out(test, :passed, faulty) or rules_out(test, :failed, faulty)
+  }
+}
+
+spec fn ruled_out_at_worst(test: Test, explanations: [SeatSet]) -> Int {
+  min(
+    explanations.count(faulty => rules_out(test, :passed, faulty)),
+    explanations.count(faulty => rules_out(test, :failed, faulty)),
+  )
+}
+
+spec fn is_useful(test: Test, evidence: Evidence) -> Bool {
+  evidence.boards.has(test.tester)
+    and evidence.boards.has(test.subject)
+    and test.tester != test.subject
+    and (every verdict in evidence.verdicts { verdict.test != test })
+    and any faulty: SeatSet {
+      evidence.is_explained_by(faulty)
+        and (rules_out(test, :passed, faulty) or rules_out(test, :failed, faulty))
+    }
 }

@@ -3,7 +3,6 @@ import sim
 import ./diagnosis { diagnose }
 import ./evidence { FaultLimit }
 import ./examples { evidence_of, letters_of, set_of }
-import ./seats { Seat }
 
 // Returns the tester, the subject, and how many explanations the test is sure to rule out.
 fn pick(boards: Str, fault_limit: FaultLimit, verdicts: Str, testers: Str) -> Text {
