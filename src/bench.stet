@@ -24,6 +24,30 @@ pub type Bench {
   pub readonly verdicts: List<Verdict> = [],
   tickets_issued: Int = 0,
 }
+  // Every test is between boards that are on the bench, so an empty seat has no past.
+  claim every verdict in @verdicts {
+    @boards.has(verdict.test.tester) and @boards.has(verdict.test.subject)
+  }
+  claim every _, test in @assignments { @boards.has(test.tester) and @boards.has(test.subject) }
+
+  // No two boards share a name or a key.
+  // allow(slow-guard): there are at most 32 boards.
+  claim every seat, board in @boards {
+    every other_seat, other in @boards {
+      seat == other_seat or (board.name != other.name and board.key != other.key)
+    }
+  }
+
+  // A ticket never changes its test, and once it's discarded it never comes back.
+  claim every ticket, _ in @assignments { Int(ticket) <= @tickets_issued }
+  claim every method {
+    @tickets_issued >= old @tickets_issued and every ticket, test in @assignments {
+      Int(ticket) > old @tickets_issued or (old @assignments).get(ticket) == test
+    }
+  }
+
+  // Verdicts are never taken back, unless one of their boards goes.
+  claim every method except [replace, remove, forget] { (old @verdicts).is_prefix_of(@verdicts) }
 
 pub Bench is Bytes
 
@@ -48,6 +72,9 @@ pub fn Bench.seat_with_key(self, key: KeyHash) -> Seat? {
 }
 
 pub fn Bench.evidence(self) -> Evidence {
+  claim every seat: Seat { result.boards.has(seat) == @boards.has(seat) }
+  claim result.fault_limit == @fault_limit and result.verdicts == @verdicts
+
   var boards = SeatSet {}
   for seat, _ in @boards { boards = boards.plus(seat) }
 
@@ -73,6 +100,20 @@ fn Bench.free_seat(self) -> Seat? {
 
 // Puts a board in the place of the one that has its name. It may keep the key, as after a repair.
 pub fn Bench.replace(edit self, take board: Board) {
+  claim if succeeds {
+    every seat, former in old @boards {
+      if former.name == (old board).name {
+        @boards.get(seat) == old board and @has_forgotten(old self, seat)
+      }
+    }
+  }
+
+  claim succeeds
+    == ((any _, former in old @boards { former.name == (old board).name })
+      and every _, other in old @boards {
+        other.name == (old board).name or other.key != (old board).key
+      })
+
   seat = @seat_named(board.name) else fail Rejection.missing
   if @seat_with_key(board.key) is some(holder) and holder != seat { fail Rejection.taken }
   @forget(seat)
@@ -80,6 +121,11 @@ pub fn Bench.replace(edit self, take board: Board) {
 }
 
 pub fn Bench.remove(edit self, name: Name) {
+  claim succeeds == any _, board in old @boards { board.name == name }
+  claim every seat, board in old @boards {
+    if board.name == name { not @boards.has(seat) and @has_forgotten(old self, seat) }
+  }
+
   seat = @seat_named(name) else fail Rejection.missing
   @forget(seat)
   _ = @boards.swap_remove(seat)
@@ -91,9 +137,22 @@ fn Bench.forget(edit self, seat: Seat) {
   @assignments.retain((_, test) => not test.involves(seat))
 }
 
+// Whether just the verdicts and tickets that were by or about this seat's board are gone.
+spec fn Bench.has_forgotten(self, before: Bench, seat: Seat) -> Bool {
+  @verdicts
+      == before.verdicts.filter(each => each.test.tester != seat and each.test.subject != seat)
+    and (every _, test in @assignments { test.tester != seat and test.subject != seat })
+    and every ticket, test in before.assignments {
+      test.tester == seat or test.subject == seat or @assignments.get(ticket) == test
+    }
+}
+
 // Returns the ticket for a test. A test that was handed out before keeps its ticket, so a board
 // that asks over and over can't fill the bench.
 pub fn Bench.assign(edit self, test: Test) -> Ticket {
+  require @boards.has(test.tester), @boards.has(test.subject)
+  claim @assignments.get(result) == test
+
   for ticket, assigned in @assignments {
     if assigned == test { return ticket }
   }
@@ -106,6 +165,18 @@ pub fn Bench.assign(edit self, test: Test) -> Ticket {
 
 // A report may be repeated safely. If a board changes its story, both verdicts stand.
 pub fn Bench.record(edit self, reporter: Seat, ticket: Ticket, outcome: Outcome) {
+  claim succeeds == ((old @assignments).get(ticket) is some(test) and test.tester == reporter)
+  claim every verdict: Verdict {
+    spec is_reported =
+      succeeds and (old @assignments).get(ticket) == verdict.test and verdict.outcome == outcome
+    @verdicts.has(verdict) == ((old @verdicts).has(verdict) or is_reported)
+  }
+
+  // Nothing that a board sends puts words in another's mouth.
+  claim every verdict in @verdicts {
+    verdict.test.tester == reporter or (old @verdicts).has(verdict)
+  }
+
   test = @assignments.get(ticket) else fail Rejection.stale
   if test.tester != reporter { fail Rejection.stale }
   @verdicts.push_unique(Verdict { test, outcome })
