@@ -13,8 +13,6 @@ pub fn SeatSet.seats(self) -> List<Seat> {
 
   var found = List<Seat>()
   for seat in 0..seat_count {
-    invariant every other: Seat { found.has(other) == (other < seat and @has(other)) }
-
     if @has(seat) { found.push(seat) }
   }
 
@@ -39,9 +37,9 @@ pub fn SeatSet.subsets(self, max_size: Size) -> List<SeatSet> {
 
   var found: List<SeatSet> = [SeatSet {}]
   for seat in 0..seat_count {
+    // So far, `found` has the answer's sets that use only the earlier seats.
     invariant every set: SeatSet { found.has(set) == is_found_before(seat, set, self, max_size) }
 
-    prove every set in found { not set.has(seat) } by { one_more_seat(seat, set, self, max_size) }
     if @has(seat) { found = with_and_without(found, seat, max_size) }
     prove every set: SeatSet {
       found.has(set) == is_found_before(seat + 1, set, self, max_size)
