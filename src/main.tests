@@ -386,6 +386,15 @@ test "a line that's too long closes the connection" {
   })
 }
 
+test "a board that leaks connections can't shut the others out" {
+  with_three_boards(() => {
+    for number in 0..300 { _ = send("leak {number}", "BOARD {key_of("bo")}") }
+    expect send("ada again", "BOARD {key_of("ada")}") == "OK"
+    expect send("ada again", "NEXT") == "TEST 1 bo"
+    expect standings() == "cleared/condemned/uncertain ada bo cy"
+  })
+}
+
 test "a shutdown doesn't wait for an idle client" {
   with_server(() => {
     add_board("ada")

@@ -14,6 +14,8 @@ import ./state
 const max_line_size = 256
 
 pub const options: listener.Options = listener.Options {
+  max_connections: 256,
+  evict_when_full: :any_idle,  // so that a board that leaks connections can't shut the others out
   idle_timeout: 10m,
   request_read_timeout: 30s,
   shutdown_timeout: 4s,
@@ -39,6 +41,7 @@ pub fn handle_connection(edit connection: listener.Connection, owner_tokens: con
 fn serve(edit connection: listener.Connection, owner_tokens: config.Tokens) {
   greeting = read_request(edit connection)
   caller = sign_in(connection.socket, greeting.words().list(), owner_tokens)
+  if caller is :owner { connection.evict_when_full = :never }
   connection.send("OK\n")
 
   loop {
