@@ -25,3 +25,19 @@ it has told the truth.
 6. A test that the server picks is new and could rule out an explanation, and it picks one whenever
    there is one.
 7. Whatever the server has confirmed survives a crash or a power cut.
+
+## Other rules
+- A board that reports both a pass and a failure for one test has both verdicts kept, so it's faulty
+  in every explanation.
+- A test that has a verdict isn't handed out again until one of its boards is replaced or removed.
+  No board tests itself, and a condemned board is given no tests.
+- A ticket doesn't expire. A board may hold several, and a test that's handed out twice keeps its
+  ticket. Several boards may be sent to test the same neighbor at once.
+- Among equally good tests, the tester that's healthy in more explanations goes first, then the
+  subject that has been tested least.
+- While no explanation fits, boards are told to wait, but their reports are still recorded.
+- Changing the limit keeps every verdict.
+- `REPLACE` may keep the key, as after a repair. If the key changes, the old board is shut out at
+  its next request, even on a connection that it had open.
+- A connection that's silent for ten minutes is closed. There's room for 256, and when they're all
+  taken, a newcomer displaces a board's that has been idle for five seconds.

@@ -2,3 +2,97 @@
 
 A TCP server that collects small boards' verdicts on one another and works out which are faulty,
 knowing that a broken board may say anything.
+
+Boards ask it which neighbor to test, and report a pass or a failure. An *explanation* is a set of
+boards, no larger than the fault limit, such that every board outside it has told the truth. A board
+is *condemned* if it's in every explanation, *cleared* if it's in none, and otherwise *uncertain*.
+It takes more than twice as many boards as the limit to be sure of settling them all, so a dozen can
+cope with five faults.
+
+## Running it
+Build it with `stet build`, make up a token for yourself, and start it:
+
+    export TOKEN=$(openssl rand -hex 16)
+    OWNER_TOKENS=me:$TOKEN tmp/main --listen 127.0.0.1:7070 --data data &
+
+For real boards, listen on the bench network's address. Nothing is encrypted, so use a network that
+you trust. Once it prints `listening`, this plays three boards from bash:
+
+    say() { (exec 3<>/dev/tcp/127.0.0.1/7070; printf '%s\n' "$@" >&3; timeout 1 cat <&3); }
+    say "OWNER $TOKEN" "LIMIT 1" "ADD ada ada-key-0123456789" "ADD bo bo-key-0123456789" \
+      "ADD cy cy-key-0123456789"
+    say "BOARD ada-key-0123456789" NEXT "REPORT 1 FAIL"   # NEXT gets TEST 1 bo
+    say "BOARD cy-key-0123456789" NEXT "REPORT 2 PASS"    # NEXT gets TEST 2 ada
+    say "OWNER $TOKEN" STATUS
+
+The status is then:
+
+    OK 5
+    limit 1
+    explanations 1
+    cleared ada cy
+    condemned bo
+    uncertain
+
+## The protocol
+A request is one line of words, of up to 256 bytes. A connection's first line is `BOARD key` or
+`OWNER token`, which gets `OK`. A listing is `OK n` followed by n lines.
+
+| A board sends | The reply |
+|-|-|
+| `NEXT` | `TEST ticket name`, the best test for this board to run. Or `WAIT`, if it has no useful one now, and should ask again later |
+| `REPORT ticket PASS`, `REPORT ticket FAIL` | `OK`. It's safe to send the same report again |
+
+| The owner sends | What it does |
+|-|-|
+| `ADD name key` | Adds a board, up to 32 of them. A name has 1 to 32 of `a-z`, `0-9`, `-` and `_`. The key is a secret of at least 16 bytes, which you've put in that board alone |
+| `REPLACE name key` | Discards every verdict and ticket by or about the board, and gives it this key |
+| `REMOVE name` | Discards the same, and takes the board off the bench |
+| `LIMIT n` | Sets the fault limit, from 0 to 5. It starts at 3 |
+| `STATUS` | Lists the limit, the number of explanations, and the boards that are cleared, condemned and uncertain |
+| `EXPLAIN`, `EXPLAIN skip` | Lists up to 100 explanations, the smallest first, each as `faulty` and its boards' names |
+| `SUGGEST` | Names the best test of all, as `OK tester subject n`, where n explanations are ruled out whatever it finds. Or `NONE` |
+| `VERDICTS` | Lists the verdicts, the oldest first, as in `ada failed bo` |
+
+Send `ADD` or `REPLACE` **after** the new board is wired in and running. Otherwise its neighbors may
+test the old board or an empty socket, and hold that against the new one.
+
+When no explanation fits, `STATUS`, `EXPLAIN` and `SUGGEST` reply `UNEXPLAINED limit`. Either more
+boards are broken than the limit, so raise it, or one broke midway, so replace the suspects.
+
+Tests that narrow things down come first. After them (when `SUGGEST`'s n is 0), the boards go on to
+check one another, which is how a fault beyond the limit comes to light.
+
+A rejected request gets `ERR` and a word, and changes nothing:
+- `bad` (a wrong argument), `exists`, `missing`, `taken` (another board's key), `full` and `stale`
+  (not one of this board's tickets, so send `NEXT`) leave the connection open.
+- `denied` (a wrong key or token), `unknown` (not a command), `long` and `busy` close it.
+
+`ERR down` means that the disk failed, and closes the connection too. After that or no reply, the
+request may or may not have taken effect.
+
+## What's proved
+These are about the functions that decide, for any bench and any verdicts:
+- A board is condemned exactly when it's faulty in every explanation, and cleared exactly when it's
+  healthy in all. There's no diagnosis exactly when no explanation fits.
+- If no more boards are broken than the limit and the healthy ones told the truth, there is a
+  diagnosis, and it condemns no healthy board and clears no broken one.
+- Replacing or removing a board discards exactly the verdicts and tickets by or about it. A
+  discarded ticket never comes back.
+- A report is accepted exactly when its ticket is that board's own. It adds only that verdict, and
+  takes none back.
+- A test that's picked is new and could rule out an explanation, and one is picked whenever there is
+  such a test. No other that those testers could run is sure to rule out more of the list of
+  explanations. That the list has no repeats, and so that counts are right, is only tested.
+
+The rest is only tested: signing in, parsing, that each command calls the right function for the
+right board, the wording of replies, how ties between tests are broken, boards that call at once,
+and that confirmed changes survive crashes and power cuts. Random sessions are compared with a model
+that tries every set of boards, and test/run.stet runs a full bench through the built server.
+
+## The code
+- **seats**, **evidence**, **diagnosis** and **planning** go from sets of boards to explanations, a
+  diagnosis and a next test.
+- **bench** has the boards, tickets and verdicts, and **state** saves it.
+- **talk** handles a connection, **board** and **owner** carry out the commands, and **reports**
+  words the owner's replies.
