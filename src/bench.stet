@@ -1,5 +1,7 @@
 // The boards on the bench, the tests that they were given and their verdicts. Other modules can't
 // write its fields, and each method makes its own checks.
+part bench_terms
+
 import bytes { Bytes }
 import ./board_keys { KeyHash }
 import ./evidence { Evidence, FaultLimit, Outcome, Test, Verdict }
@@ -56,6 +58,8 @@ pub fn Bench.new() -> Bench { Bench {} }
 pub fn Bench.name_at(self, seat: Seat) -> Name { @boards[seat].name }
 
 pub fn Bench.seat_named(self, name: Name) -> Seat? {
+  claim every seat: Seat { (result == seat) == (@boards.get(seat)?.name == name) }
+
   for seat, board in @boards {
     if board.name == name { return seat }
   }
@@ -64,6 +68,8 @@ pub fn Bench.seat_named(self, name: Name) -> Seat? {
 }
 
 pub fn Bench.seat_with_key(self, key: KeyHash) -> Seat? {
+  claim every seat: Seat { (result == seat) == (@boards.get(seat)?.key == key) }
+
   for seat, board in @boards {
     if board.key == key { return seat }
   }
@@ -81,9 +87,17 @@ pub fn Bench.evidence(self) -> Evidence {
   Evidence { boards, fault_limit: @fault_limit, verdicts: @verdicts }
 }
 
-pub fn Bench.set_fault_limit(edit self, fault_limit: FaultLimit) { @fault_limit = fault_limit }
+pub fn Bench.set_fault_limit(edit self, fault_limit: FaultLimit) {
+  claim @fault_limit == fault_limit
+  claim identical(@boards, old @boards) and @has_same_tests(old self)
+
+  @fault_limit = fault_limit
+}
 
 pub fn Bench.add(edit self, take board: Board) {
+  claim succeeds == (old self).can_add(old board)
+  claim if succeeds { @has_added(old self, old board) } else { identical(self, old self) }
+
   if @seat_named(board.name) is not none { fail Rejection.exists }
   if @seat_with_key(board.key) is not none { fail Rejection.taken }
   seat = @free_seat() else fail Rejection.full
@@ -100,19 +114,12 @@ fn Bench.free_seat(self) -> Seat? {
 
 // Puts a board in the place of the one that has its name. It may keep the key, as after a repair.
 pub fn Bench.replace(edit self, take board: Board) {
+  claim succeeds == (old self).can_replace(old board)
   claim if succeeds {
-    every seat, former in old @boards {
-      if former.name == (old board).name {
-        @boards.get(seat) == old board and @has_forgotten(old self, seat)
-      }
-    }
+    @has_swapped(old self, (old board).name, old board)
+  } else {
+    identical(self, old self)
   }
-
-  claim succeeds
-    == ((any _, former in old @boards { former.name == (old board).name })
-      and every _, other in old @boards {
-        other.name == (old board).name or other.key != (old board).key
-      })
 
   seat = @seat_named(board.name) else fail Rejection.missing
   if @seat_with_key(board.key) is some(holder) and holder != seat { fail Rejection.taken }
@@ -121,10 +128,8 @@ pub fn Bench.replace(edit self, take board: Board) {
 }
 
 pub fn Bench.remove(edit self, name: Name) {
-  claim succeeds == any _, board in old @boards { board.name == name }
-  claim every seat, board in old @boards {
-    if board.name == name { not @boards.has(seat) and @has_forgotten(old self, seat) }
-  }
+  claim succeeds == (old self).has_board_named(name)
+  claim if succeeds { @has_swapped(old self, name, none) } else { identical(self, old self) }
 
   seat = @seat_named(name) else fail Rejection.missing
   @forget(seat)
@@ -137,21 +142,11 @@ fn Bench.forget(edit self, seat: Seat) {
   @assignments.retain((_, test) => not test.involves(seat))
 }
 
-// Whether just the verdicts and tickets that were by or about this seat's board are gone.
-spec fn Bench.has_forgotten(self, before: Bench, seat: Seat) -> Bool {
-  @verdicts
-      == before.verdicts.filter(each => each.test.tester != seat and each.test.subject != seat)
-    and (every _, test in @assignments { test.tester != seat and test.subject != seat })
-    and every ticket, test in before.assignments {
-      test.tester == seat or test.subject == seat or @assignments.get(ticket) == test
-    }
-}
-
 // Returns the ticket for a test. A test that was handed out before keeps its ticket, so a board
 // that asks over and over can't fill the bench.
 pub fn Bench.assign(edit self, test: Test) -> Ticket {
   require @boards.has(test.tester), @boards.has(test.subject)
-  claim @assignments.get(result) == test
+  claim @has_assigned(old self, result, test)
 
   for ticket, assigned in @assignments {
     if assigned == test { return ticket }
@@ -166,6 +161,7 @@ pub fn Bench.assign(edit self, test: Test) -> Ticket {
 // A report may be repeated safely. If a board changes its story, both verdicts stand.
 pub fn Bench.record(edit self, reporter: Seat, ticket: Ticket, outcome: Outcome) {
   claim succeeds == ((old @assignments).get(ticket) is some(test) and test.tester == reporter)
+  claim if succeeds { @has_recorded(old self, ticket, outcome) } else { identical(self, old self) }
   claim every verdict: Verdict {
     spec is_reported =
       succeeds and (old @assignments).get(ticket) == verdict.test and verdict.outcome == outcome

@@ -1,0 +1,92 @@
+// The terms in which claims say when a change to the bench is allowed, and all that it does.
+part of bench
+
+pub spec fn Bench.has_board_named(self, name: Str) -> Bool {
+  any _, board in @boards { board.name == name }
+}
+
+pub spec fn Bench.can_add(self, board: Board) -> Bool {
+  (any seat: Seat { not @boards.has(seat) })
+    and every _, other in @boards { other.name != board.name and other.key != board.key }
+}
+
+pub spec fn Bench.can_replace(self, board: Board) -> Bool {
+  @has_board_named(board.name)
+    and every _, other in @boards { other.name == board.name or other.key != board.key }
+}
+
+// Whether the boards and the fault limit, which only the owner may change, are as they were.
+pub spec fn Bench.has_same_setup(self, before: Bench) -> Bool {
+  identical(@boards, before.boards) and @fault_limit == before.fault_limit
+}
+
+// Whether the tickets and the verdicts are as they were.
+pub spec fn Bench.has_same_tests(self, before: Bench) -> Bool {
+  identical(@assignments, before.assignments) and @verdicts == before.verdicts
+}
+
+// Whether the only change is that this board has taken an empty seat.
+pub spec fn Bench.has_added(self, before: Bench, board: Board) -> Bool {
+  @has_same_tests(before) and any seat: Seat {
+    not before.boards.has(seat) and @has_seated(before, seat, board)
+  }
+}
+
+// Whether the only change is that the named board has gone, with its verdicts and tickets, and any
+// successor has its seat.
+pub spec fn Bench.has_swapped(self, before: Bench, name: Str, successor: Board?) -> Bool {
+  every seat, former in before.boards {
+    if former.name == name {
+      @has_seated(before, seat, successor) and @has_forgotten(before, seat)
+    }
+  }
+}
+
+// Whether the only change is that this ticket stands for this test. If the test already had a
+// ticket, there's no change at all.
+pub spec fn Bench.has_assigned(self, before: Bench, ticket: Ticket, test: Test) -> Bool {
+  @has_same_setup(before)
+    and @verdicts == before.verdicts
+    and @assignments.get(ticket) == test
+    and if any _, assigned in before.assignments { assigned == test } {
+      identical(self, before)
+    } else {
+      Int(ticket) > before.tickets_issued and every other: Ticket {
+        other == ticket or @assignments.get(other) == before.assignments.get(other)
+      }
+    }
+}
+
+// Whether the only change is that this ticket's test has this verdict, after all the others. If it
+// already had it, there's no change at all.
+pub spec fn Bench.has_recorded(self, before: Bench, ticket: Ticket, outcome: Outcome) -> Bool {
+  test = before.assignments.get(ticket) else return false
+  verdict = Verdict { test, outcome }
+  @has_same_setup(before)
+    and identical(@assignments, before.assignments)
+    and if before.verdicts.has(verdict) {
+      @verdicts == before.verdicts
+    } else {
+      @verdicts == before.verdicts + [verdict]
+    }
+}
+
+// Whether this seat has this occupant, and the other seats and the fault limit are as they were.
+spec fn Bench.has_seated(self, before: Bench, seat: Seat, occupant: Board?) -> Bool {
+  @boards.get(seat) == occupant and @fault_limit == before.fault_limit and every other: Seat {
+    other == seat or @boards.get(other) == before.boards.get(other)
+  }
+}
+
+// Whether just the verdicts and tickets that were by or about this seat's board are gone, and none
+// is new.
+spec fn Bench.has_forgotten(self, before: Bench, seat: Seat) -> Bool {
+  @verdicts
+      == before.verdicts.filter(each => each.test.tester != seat and each.test.subject != seat)
+    and (every ticket, test in @assignments {
+      test.tester != seat and test.subject != seat and before.assignments.get(ticket) == test
+    })
+    and every ticket, test in before.assignments {
+      test.tester == seat or test.subject == seat or @assignments.get(ticket) == test
+    }
+}
