@@ -30,6 +30,8 @@ pub fn diagnose(evidence: Evidence) -> Diagnosis? {
     }
   }
 
+  claim if result is some(found) { found.explanation_count == evidence.explanations().size }
+
   explanations = evidence.explanations()
   if explanations.is_empty() { return none }
 

@@ -37,9 +37,10 @@ pub fn Verdict.fits(self, faulty: SeatSet) -> Bool {
 }
 
 // Returns each set of boards, within the fault limit, whose being faulty would explain every
-// verdict.
+// verdict. None comes twice, so counting the list counts the explanations.
 pub fn Evidence.explanations(self) -> List<SeatSet> {
   claim every faulty: SeatSet { result.has(faulty) == @is_explained_by(faulty) }
+  claim result.all_distinct(faulty => faulty)
 
   @boards.subsets(@fault_limit).filter(faulty => @verdicts.all(verdict => verdict.fits(faulty)))
 }

@@ -10,9 +10,12 @@ pub fn SeatSet.has(self, seat: Seat) -> Bool { (@bits >> seat) & 1 == 1 }
 
 pub fn SeatSet.seats(self) -> List<Seat> {
   claim every seat: Seat { result.has(seat) == @has(seat) }
+  claim result.all_distinct(seat => seat)
 
   var found = List<Seat>()
   for seat in 0..seat_count {
+    invariant found.all_distinct(each => each) and every each in found { each < seat }
+
     if @has(seat) { found.push(seat) }
   }
 
@@ -35,10 +38,13 @@ pub fn SeatSet.subsets(self, max_size: Size) -> List<SeatSet> {
     result.has(set) == (set.is_subset_of(self) and set.size() <= max_size)
   }
 
+  claim result.all_distinct(set => set)
+
   var found: List<SeatSet> = [SeatSet {}]
   for seat in 0..seat_count {
     // So far, `found` has the answer's sets that use only the earlier seats.
     invariant every set: SeatSet { found.has(set) == is_found_before(seat, set, self, max_size) }
+    invariant found.all_distinct(set => set)
 
     if @has(seat) { found = with_and_without(found, seat, max_size) }
     prove every set: SeatSet {
@@ -62,6 +68,8 @@ fn with_and_without(sets: [SeatSet], seat: Seat, max_size: Size) -> List<SeatSet
         sets.has(set)
       }
   }
+
+  claim if sets.all_distinct(set => set) { result.all_distinct(set => set) }
 
   larger = sets.filter(set => set.size() < max_size).map(set => set.plus(seat))
   prove every set: SeatSet {
