@@ -1,5 +1,5 @@
 // Decides which boards are cleared, condemned or still uncertain.
-import ./evidence { Evidence }
+import ./evidence { Evidence, Test, Verdict }
 import ./seats { Seat, SeatSet }
 
 pub data Diagnosis {
@@ -54,4 +54,12 @@ pub proof fn nobody_is_misjudged(evidence: Evidence, broken: SeatSet) {
   claim diagnose(evidence) is some(found)
     and (every seat in found.condemned { broken.has(seat) })
     and (every seat in found.cleared { not broken.has(seat) })
+}
+
+// A board that changes its story is condemned, unless no explanation fits.
+pub proof fn two_stories_condemn(evidence: Evidence, test: Test) {
+  require evidence.verdicts.has(Verdict { test, outcome: :passed })
+  require evidence.verdicts.has(Verdict { test, outcome: :failed })
+
+  claim if diagnose(evidence) is some(found) { found.condemned.has(test.tester) }
 }

@@ -21,6 +21,13 @@ pub fn plan(evidence: Evidence, testers: SeatSet) -> Plan {
     every test: Test { not (testers.has(test.tester) and is_useful(test, evidence)) }
   }
 
+  // A condemned board is given no tests.
+  claim if result is :run(test, _) {
+    any faulty: SeatSet {
+      evidence.is_explained_by(faulty) and not faulty.has(test.tester)
+    }
+  }
+
   // No other test is sure to rule out more.
   claim if result is :run(best, count) {
     count == ruled_out_at_worst(best, evidence.explanations()) and every test: Test {
