@@ -9,10 +9,18 @@ import ./state
 
 // Carries out a request, and returns the reply.
 pub fn respond(key: KeyHash, words: [Str]) -> Text {
+  state.change(bench => carry_out(edit bench, key, words))
+}
+
+// The key is looked up first in each request, since a connection can outlive its board.
+fn carry_out(edit bench: Bench, key: KeyHash, words: [Str]) -> Text {
+  seat = bench.seat_with_key(key) else fail Rejection.denied
   match words {
-    ["NEXT"] => change_as(key, next_test)
-    ["REPORT", ticket, "PASS"] => report(key, parse_ticket(ticket), :passed)
-    ["REPORT", ticket, "FAIL"] => report(key, parse_ticket(ticket), :failed)
+    ["NEXT"] => next_test(edit bench, seat)
+    ["REPORT", ticket, outcome] => {
+      bench.record(seat, parse_ticket(ticket), parse_outcome(outcome))
+      "OK"
+    }
     ["NEXT" | "REPORT", ..] => fail Rejection.bad
     else => fail Rejection.unknown
   }
@@ -20,15 +28,12 @@ pub fn respond(key: KeyHash, words: [Str]) -> Text {
 
 fn parse_ticket(word: Str) -> Ticket { Ticket(word.parse_digits(10) else fail Rejection.bad) }
 
-// The key is looked up in each change, since a connection can outlive its board.
-fn change_as(
-  key: KeyHash,
-  apply: pure fn(edit Bench, Seat) -> Text fails Rejection uses nothing,
-) -> Text {
-  state.change(bench => {
-    seat = bench.seat_with_key(key) else fail Rejection.denied
-    apply(edit bench, seat)
-  })
+fn parse_outcome(word: Str) -> Outcome {
+  match word {
+    "PASS" => :passed
+    "FAIL" => :failed
+    else => fail Rejection.bad
+  }
 }
 
 fn next_test(edit bench: Bench, tester: Seat) -> Text {
@@ -36,11 +41,4 @@ fn next_test(edit bench: Bench, tester: Seat) -> Text {
     :run(test, _) => "TEST {bench.assign(test)} {bench.name_at(test.subject)}"
     :nothing_useful | :unexplained => "WAIT"
   }
-}
-
-fn report(key: KeyHash, ticket: Ticket, outcome: Outcome) -> Text {
-  change_as(key, (bench, tester) => {
-    bench.record(tester, ticket, outcome)
-    "OK"
-  })
 }

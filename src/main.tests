@@ -248,7 +248,8 @@ test "a report that races with a replacement leaves no verdict" {
 test "a board that's gone is shut out, even on a connection that it had open" {
   with_three_boards(() => {
     expect send("owner", each("REPLACE bo {key_of("new-bo")}", "REMOVE bo")) == "OK"
-    reply = write_bytes("bo", "NEXT\n", 1s)
+    request = each("NEXT", "REPORT 1 PASS", "NEXT please", "REPORT x PASS", "HELLO")
+    reply = write_bytes("bo", "{request}\n", 1s)
     expect reply.bytes() == "ERR denied\n"
     expect reply.is_closed()
     expect send("bo again", "BOARD {key_of("bo")}") == "ERR denied"
