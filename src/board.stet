@@ -14,6 +14,33 @@ pub fn respond(key: KeyHash, words: [Str]) -> Text {
 
 // The key is looked up first in each request, since a connection can outlive its board.
 fn carry_out(edit bench: Bench, key: KeyHash, words: [Str]) -> Text {
+  // Whatever a board sends, it speaks only for itself.
+  claim bench.has_same_setup(old bench)
+  claim every seat, board in (old bench).boards {
+    if board.key == key { spoke_only_for(seat, old bench, bench) }
+  }
+
+  claim (fails :denied) == every _, board in (old bench).boards { board.key != key }
+  claim if fails { identical(bench, old bench) }
+
+  // Each command is carried out for the board that has the key.
+  claim every seat, board in (old bench).boards {
+    if board.key == key {
+      match words {
+        ["NEXT"] => succeeds and was_given_best_test(seat, old bench, bench, result)
+        ["REPORT", number, "PASS" | "FAIL"] if number.parse_digits(10) is some(ticket) => {
+          spec outcome: Outcome = if words[2] == "PASS" { :passed } else { :failed }
+          if (old bench).assignments.get(Ticket(ticket))?.tester == seat {
+            succeeds and result == "OK" and bench.has_recorded(old bench, Ticket(ticket), outcome)
+          } else {
+            fails :stale
+          }
+        }
+        else => fails
+      }
+    }
+  }
+
   seat = bench.seat_with_key(key) else fail Rejection.denied
   match words {
     ["NEXT"] => next_test(edit bench, seat)
@@ -37,8 +64,36 @@ fn parse_outcome(word: Str) -> Outcome {
 }
 
 fn next_test(edit bench: Bench, tester: Seat) -> Text {
+  claim was_given_best_test(tester, old bench, bench, result)
+
   match planning.plan(bench.evidence(), SeatSet {}.plus(tester)) {
     :run(test, _) => "TEST {bench.assign(test)} {bench.name_at(test.subject)}"
     :nothing_useful | :unexplained => "WAIT"
+  }
+}
+
+// ## The terms of the claims
+
+// Whether every verdict and ticket is still there, and any new one is this board's own.
+spec fn spoke_only_for(seat: Seat, before: Bench, after: Bench) -> Bool {
+  before.verdicts.is_prefix_of(after.verdicts)
+    and (every verdict in after.verdicts {
+      verdict.test.tester == seat or before.verdicts.has(verdict)
+    })
+    and (every ticket, test in before.assignments { after.assignments.get(ticket) == test })
+    and every ticket, test in after.assignments {
+      test.tester == seat or before.assignments.get(ticket) == test
+    }
+}
+
+// Whether the reply has the ticket and the subject of the test that's planned for this board alone.
+spec fn was_given_best_test(seat: Seat, before: Bench, after: Bench, reply: Str) -> Bool {
+  match planning.plan(before.evidence(), SeatSet {}.plus(seat)) {
+    :run(test, _) => any ticket, _ in after.assignments {
+      after.has_assigned(before, ticket, test)
+        and before.boards.get(test.subject) is some(subject)
+        and reply == "TEST {ticket} {subject.name}"
+    }
+    :nothing_useful | :unexplained => reply == "WAIT" and identical(after, before)
   }
 }
