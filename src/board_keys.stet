@@ -8,5 +8,7 @@ pub type KeyHash = [u8; 32]
 
 // Returns none if the key is so short that a board could hit on it.
 pub fn hash_of(key: Str) -> KeyHash? {
+  claim if key.size >= 16 { result == sha256.sha256(key) } else { result is none }
+
   if key.size < min_key_size { none } else { sha256.sha256(key) }
 }

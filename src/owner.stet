@@ -9,36 +9,79 @@ import ./state
 // Carries out a request, and returns the reply.
 pub fn respond(words: [Str]) -> Text {
   match words {
-    ["ADD", name, key] => update(bench => bench.add(parse_board(name, key)))
-    ["REPLACE", name, key] => update(bench => bench.replace(parse_board(name, key)))
-    ["REMOVE", name] => update(bench => bench.remove(parse_name(name)))
-    ["LIMIT", limit] => update(bench => bench.set_fault_limit(parse_fault_limit(limit)))
-    ["STATUS"] => state.query(reports.status)
-    ["EXPLAIN"] => explain(0)
-    ["EXPLAIN", skipped] => explain(Size.of(parse_number(skipped)) else fail Rejection.bad)
-    ["SUGGEST"] => state.query(reports.suggestion)
-    ["VERDICTS"] => state.query(reports.verdicts)
-    ["ADD" | "REPLACE" | "REMOVE" | "LIMIT" | "STATUS" | "EXPLAIN" | "SUGGEST" | "VERDICTS", ..] =>
-      fail Rejection.bad
+    ["ADD" | "REPLACE" | "REMOVE" | "LIMIT", ..] => {
+      state.change(bench => make_change(edit bench, words))
+      "OK"
+    }
+    ["STATUS" | "EXPLAIN" | "SUGGEST" | "VERDICTS", ..] =>
+      state.query(bench => answer(bench, words))
     else => fail Rejection.unknown
+  }
+}
+
+fn make_change(edit bench: Bench, words: [Str]) {
+  claim if fails { identical(bench, old bench) }
+  claim match words {
+    ["ADD", name, key] if parse_board(name, key) returns board =>
+      succeeds == (old bench).can_add(board) and (fails or bench.has_added(old bench, board))
+    ["REPLACE", name, key] if parse_board(name, key) returns board => succeeds
+        == (old bench).can_replace(board)
+      and (fails or bench.has_swapped(old bench, name, board))
+    ["REMOVE", name] => succeeds == (old bench).has_board_named(name)
+      and (fails or bench.has_swapped(old bench, name, none))
+    ["LIMIT", word] if word.parse_digits(10) is some(limit) and limit <= 5 => succeeds
+      and bench.fault_limit == limit
+      and identical(bench.boards, (old bench).boards)
+      and bench.has_same_tests(old bench)
+    else => fails :bad
+  }
+
+  match words {
+    ["ADD", name, key] => bench.add(parse_board(name, key))
+    ["REPLACE", name, key] => bench.replace(parse_board(name, key))
+    ["REMOVE", name] => bench.remove(parse_name(name))
+    ["LIMIT", limit] => bench.set_fault_limit(parse_fault_limit(limit))
+    else => fail Rejection.bad
+  }
+}
+
+fn answer(bench: Bench, words: [Str]) -> Text {
+  claim match words {
+    ["STATUS"] => succeeds and result == reports.status(bench)
+    ["EXPLAIN"] => succeeds and result == reports.explanations(bench, 0)
+    ["EXPLAIN", word]
+      if word.parse_digits(10) is some(number) and Size.of(number) is some(skipped) =>
+        succeeds and result == reports.explanations(bench, skipped)
+    ["SUGGEST"] => succeeds and result == reports.suggestion(bench)
+    ["VERDICTS"] => succeeds and result == reports.verdicts(bench)
+    else => fails :bad
+  }
+
+  match words {
+    ["STATUS"] => reports.status(bench)
+    ["EXPLAIN"] => reports.explanations(bench, 0)
+    ["EXPLAIN", skipped] => reports.explanations(bench, parse_size(skipped))
+    ["SUGGEST"] => reports.suggestion(bench)
+    ["VERDICTS"] => reports.verdicts(bench)
+    else => fail Rejection.bad
   }
 }
 
 fn parse_name(word: Str) -> Name { Name.of(word) else fail Rejection.bad }
 
 fn parse_board(name: Str, key: Str) -> Board {
+  claim succeeds == (Name.of(name) is not none and key.size >= 16)
+  claim if succeeds {
+    result.name == name and board_keys.hash_of(key) == result.key
+  }
+
   Board { name: parse_name(name), key: board_keys.hash_of(key) else fail Rejection.bad }
 }
 
 fn parse_number(word: Str) -> Int { word.parse_digits(10) else fail Rejection.bad }
 
+fn parse_size(word: Str) -> Size { Size.of(parse_number(word)) else fail Rejection.bad }
+
 fn parse_fault_limit(word: Str) -> FaultLimit {
   FaultLimit.of(parse_number(word)) else fail Rejection.bad
 }
-
-fn update(make_edit: pure fn(edit Bench) fails Rejection uses nothing) -> Text {
-  state.change(make_edit)
-  "OK"
-}
-
-fn explain(skipped: Size) -> Text { state.query(bench => reports.explanations(bench, skipped)) }

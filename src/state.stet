@@ -25,7 +25,7 @@ pub fn change<T: Copy + Owned>(apply: pure fn(edit Bench) -> T fails Rejection u
 }
 
 // Runs `ask` on the saved bench, while other connections carry on.
-pub fn query<T: Copy + Owned>(ask: pure fn(Bench) -> T uses nothing) -> T {
+pub fn query<T: Copy + Owned>(ask: pure fn(Bench) -> T fails Rejection uses nothing) -> T {
   saved = database.state()
   cores.compute(() => ask(saved.bench)) else fail Rejection.busy
 }
