@@ -9,6 +9,11 @@ import ./state
 
 // Carries out a request, and returns the reply.
 pub fn respond(key: KeyHash, words: [Str]) -> Text {
+  claim before carry_out(_, used_key, used_words) { used_key == key and used_words == words }
+  claim if succeeds {
+    state.change returned _ and any carry_out(_, _, _) returned reply { reply == result }
+  }
+
   state.change(bench => carry_out(edit bench, key, words))
 }
 

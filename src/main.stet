@@ -6,11 +6,35 @@ import cli
 import net
 import system
 import tasks
+import server/auth_throttle
 import server/config
 import server/listener
 import server/saved_state
+import ./bench { Bench }
+import ./board
+import ./owner
 import ./state { database }
 import ./talk
+
+// An owner's command runs only on a connection whose token was accepted.
+claim before owner.respond(_) inside talk.serve {
+  auth_throttle.verify_token_text returned :valid(_)
+}
+
+// A board's command runs under the key that its connection signed in with.
+claim before board.respond(key, _) inside talk.serve {
+  any talk.sign_in(_, _, _) returned caller { caller == :board(key) }
+}
+
+// Nothing else changes the bench, so the claims on those commands cover every change.
+claim never uses saved_state.Database.change except [state.change]
+claim never uses state.change except [owner.respond, board.respond]
+claim never uses Bench.add except [owner.make_change]
+claim never uses Bench.replace except [owner.make_change]
+claim never uses Bench.remove except [owner.make_change]
+claim never uses Bench.set_fault_limit except [owner.make_change]
+claim never uses Bench.assign except [board.carry_out]
+claim never uses Bench.record except [board.carry_out]
 
 data Options is cli.Cli {
   listen: net.Address,  // where the boards and their owner connect

@@ -8,6 +8,12 @@ import ./state
 
 // Carries out a request, and returns the reply.
 pub fn respond(words: [Str]) -> Text {
+  claim before make_change(_, used_words) { used_words == words }
+  claim before answer(_, used_words) { used_words == words }
+  claim if succeeds and asks_for_change(words) {
+    state.change returned _ and make_change returned _
+  }
+
   match words {
     ["ADD" | "REPLACE" | "REMOVE" | "LIMIT", ..] => {
       state.change(bench => make_change(edit bench, words))
@@ -17,6 +23,10 @@ pub fn respond(words: [Str]) -> Text {
       state.query(bench => answer(bench, words))
     else => fail Rejection.unknown
   }
+}
+
+spec fn asks_for_change(words: [Str]) -> Bool {
+  words is ["ADD" | "REPLACE" | "REMOVE" | "LIMIT", ..]
 }
 
 fn make_change(edit bench: Bench, words: [Str]) {

@@ -21,6 +21,8 @@ pub const database = saved_state.Database<State>.new()
 // Runs `apply` on a draft of the bench, and returns once its edits are on disk. If it fails,
 // they're discarded.
 pub fn change<T: Copy + Owned>(apply: pure fn(edit Bench) -> T fails Rejection uses nothing) -> T {
+  claim if succeeds { saved_state.Database.change returned _ }
+
   database.change(rules.no_caller(), (state, _) => apply(edit state.bench))
 }
 

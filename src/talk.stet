@@ -61,6 +61,10 @@ fn read_request(edit connection: listener.Connection) -> Text {
 }
 
 fn sign_in(socket: net.Conn, words: [Str], owner_tokens: config.Tokens) -> Caller {
+  claim if succeeds and result is :board(hash) {
+    words is ["BOARD", key] and board_keys.hash_of(key) == hash
+  }
+
   match words {
     ["OWNER", token] => match auth_throttle.verify_token_text(socket, token, owner_tokens) {
       :valid(_) => :owner
