@@ -1,12 +1,25 @@
 // The replies to the owner's questions.
 import ./bench { Bench }
 import ./diagnosis { diagnose }
+import ./evidence { Evidence, Verdict }
 import ./planning
-import ./seats { Seat }
+import ./seats { Seat, SeatSet }
 
 const explanations_per_page = 100
 
 pub fn status(bench: Bench) -> Text {
+  claim if diagnose(bench.evidence()) is some(found) {
+    result.parts('\n') is [heading, limit, count, cleared, condemned, uncertain]
+      and heading == "OK 5"
+      and limit == "limit {bench.fault_limit}"
+      and count == "explanations {found.explanation_count}"
+      and names_exactly(cleared, "cleared", bench, found.cleared)
+      and names_exactly(condemned, "condemned", bench, found.condemned)
+      and names_exactly(uncertain, "uncertain", bench, found.uncertain)
+  } else {
+    result == "UNEXPLAINED {bench.fault_limit}"
+  }
+
   found = diagnose(bench.evidence()) else return unexplained(bench)
   listing([
     "limit {bench.fault_limit}",
@@ -17,24 +30,65 @@ pub fn status(bench: Bench) -> Text {
   ])
 }
 
+// Whatever the broken boards said, the owner never reads a good board's name after "condemned", or
+// a bad one's after "cleared".
+pub proof fn status_misjudges_nobody(bench: Bench, broken: SeatSet, seat: Seat) {
+  require bench.evidence().is_explained_by(broken), bench.boards.has(seat)
+
+  claim status(bench).parts('\n') is [_, _, _, cleared, condemned, _]
+    and not mentions(if broken.has(seat) { cleared } else { condemned }, name_of(bench, seat))
+
+  diagnosis.nobody_is_misjudged(bench.evidence(), broken)
+  if diagnose(bench.evidence()) is some(found) and status(bench) returns reply {
+    lines = reply.parts('\n')
+    only_those_are_mentioned(lines[3], "cleared", bench, found.cleared, seat)
+    only_those_are_mentioned(lines[4], "condemned", bench, found.condemned, seat)
+  }
+}
+
 // Lists a page of the explanations, the smallest first.
 pub fn explanations(bench: Bench, skipped: Size) -> Text {
-  all = bench.evidence().explanations().sorted_by(faulty => faulty.size())
+  claim is_page(result, bench, smallest_first(bench.evidence()), skipped)
+
+  all = smallest_first(bench.evidence())
   if all.is_empty() { return unexplained(bench) }
 
   page = all[min(skipped, all.size)..].first_items(explanations_per_page)
   listing(page.map(faulty => line_of_names(bench, "faulty", faulty.seats())))
 }
 
+fn smallest_first(evidence: Evidence) -> List<SeatSet> {
+  claim is_permutation(result, evidence.explanations())
+  claim every at in 1..result.size { result[at - 1].size() <= result[at].size() }
+
+  evidence.explanations().sorted_by(faulty => faulty.size())
+}
+
 // Lists the verdicts, the oldest first.
 pub fn verdicts(bench: Bench) -> Text {
-  listing(bench.verdicts.map(verdict => {
-    test = verdict.test
-    "{bench.name_at(test.tester)} {verdict.outcome.name} {bench.name_at(test.subject)}"
-  }))
+  spec lines = result.parts('\n')
+  claim lines[0] == "OK {bench.verdicts.size}" and lines.size == bench.verdicts.size + 1
+  claim every at, verdict in bench.verdicts { states_verdict(lines[at + 1], bench, verdict) }
+
+  listing(bench.verdicts.map(verdict => verdict_line(bench, verdict)))
+}
+
+fn verdict_line(bench: Bench, verdict: Verdict) -> Text {
+  claim states_verdict(result, bench, verdict) and not result.has('\n')
+
+  test = verdict.test
+  "{bench.name_at(test.tester)} {verdict.outcome.name} {bench.name_at(test.subject)}"
 }
 
 pub fn suggestion(bench: Bench) -> Text {
+  claim match planning.plan(bench.evidence(), bench.evidence().boards) {
+    :run(test, count) => bench.boards.get(test.tester) is some(tester)
+      and bench.boards.get(test.subject) is some(subject)
+      and result == "OK {tester.name} {subject.name} {count}"
+    :nothing_useful => result == "NONE"
+    :unexplained => result == "UNEXPLAINED {bench.fault_limit}"
+  }
+
   evidence = bench.evidence()
   match planning.plan(evidence, evidence.boards) {
     :run(test, count) => "OK {bench.name_at(test.tester)} {bench.name_at(test.subject)} {count}"
@@ -46,13 +100,90 @@ pub fn suggestion(bench: Bench) -> Text {
 fn unexplained(bench: Bench) -> Text { "UNEXPLAINED {bench.fault_limit}" }
 
 fn listing(lines: [Text]) -> Text {
+  proved require every line in lines { not line.has('\n') }
+  claim result.parts('\n') == ["OK {lines.size}"] + lines
+
   var reply = "OK {lines.size}"
-  for line in lines { reply.add("\n{line}") }
+  proof parts_one(reply, '\n')
+  for at, line in lines {
+    invariant reply.parts('\n') == ["OK {lines.size}"] + lines[..at]
+
+    proof parts_join(reply, '\n', line)
+    reply.add("\n{line}")
+  }
+
   reply
 }
 
 fn line_of_names(bench: Bench, label: Str, seats: [Seat]) -> Text {
+  proved require is_word(label)
+  claim names_exactly(result, label, bench, seats) and not result.has('\n')
+
+  var names = seats.map(seat => bench.name_at(seat))
+  spec unsorted = names
+  names.sort()
+  prove is_permutation(names, unsorted)
+  prove unsorted.map(each => each.bytes) == seats.map(seat => name_of(bench, seat))
+  proof permutation_map(names, unsorted, each => each.bytes)
+  prove every name in names { is_word(name) }
   var line = "{label}"
-  for name in seats.map(seat => bench.name_at(seat)).sorted() { line.add(" {name}") }
+  proof parts_one(line, ' ')
+  for at, name in names {
+    invariant line.parts(' ') == [label.bytes] + names[..at].map(each => each.bytes)
+      and not line.has('\n')
+
+    proof parts_join(line, ' ', name)
+    line.add(" {name}")
+  }
+
+  prove line.parts(' ')[1..] == names.map(each => each.bytes)
   line
+}
+
+// ## The terms of the claims
+
+spec fn is_word(text: [u8]) -> Bool { not text.has(' ') and not text.has('\n') }
+
+// Whether a line has the label, then the name of each of these seats' boards once, and nothing
+// else.
+spec fn names_exactly(line: [u8], label: [u8], bench: Bench, seats: [Seat]) -> Bool {
+  words = line.parts(' ')
+  words[0] == label and is_permutation(words[1..], seats.map(seat => name_of(bench, seat)))
+}
+
+// Whether the reply lists the hundred sets that follow the skipped ones, or as many as are left.
+spec fn is_page(reply: [u8], bench: Bench, sets: [SeatSet], skipped: Size) -> Bool {
+  if sets.is_empty() { return reply == "UNEXPLAINED {bench.fault_limit}" }
+
+  count = min(max(sets.size - skipped, 0), 100)
+  lines = reply.parts('\n')
+  lines[0] == "OK {count}" and lines.size == count + 1 and every at in 0..count {
+    names_exactly(lines[at + 1], "faulty", bench, sets[skipped + at].seats())
+  }
+}
+
+spec fn states_verdict(line: [u8], bench: Bench, verdict: Verdict) -> Bool {
+  verb = if verdict.outcome is :passed { " passed " } else { " failed " }
+  line == name_of(bench, verdict.test.tester) + verb + name_of(bench, verdict.test.subject)
+}
+
+spec fn mentions(line: [u8], name: [u8]) -> Bool { line.parts(' ')[1..].has(name) }
+
+spec fn name_of(bench: Bench, seat: Seat) -> [u8] {
+  if bench.boards.get(seat) is some(board) { board.name.bytes } else { [] }
+}
+
+proof fn only_those_are_mentioned(
+  line: [u8],
+  label: [u8],
+  bench: Bench,
+  seats: [Seat],
+  seat: Seat,
+) {
+  require names_exactly(line, label, bench, seats), bench.boards.has(seat)
+  claim if mentions(line, name_of(bench, seat)) { seats.has(seat) }
+
+  prove every other in seats {
+    other == seat or name_of(bench, other) != name_of(bench, seat)
+  }
 }
