@@ -1,6 +1,10 @@
 // These tests run the real main on a simulated network, disk and clock.
+import random
 import tasks
-import server/scenarios { checkpoint, power_loss, send_sigterm, set_disk_fault, start, write_bytes }
+import server/scenarios {
+  checkpoint, close, kill, power_loss, send_sigterm, set_disk_fault, start, write_bytes,
+}
+import ./model { Model }
 
 with scenarios
 
@@ -403,5 +407,84 @@ test "a shutdown doesn't wait for an idle client" {
     send_sigterm()
     expect since.exit_codes() == [0]
     expect checkpoint().at - since.at < 1000
+  })
+}
+
+// ## Random sessions
+
+// There are few of each, so that names and keys often clash, and are used again.
+const session_names: List<Text> = ["ada", "bo", "cy", "di", "ed"]
+const session_keys: List<Text> = List.filled_by(7, number => key_of("{number}"))
+
+// A board's connection is named by its key, and stays open after the board has gone.
+type Session { rng: random.Rng, model: Model = Model.new(), signed_in: Set<Text> = Set() }
+
+fn Session.pick(edit self, choices: [Text]) -> Text { choices[@rng.below(choices.size)] }
+
+fn Session.ask_as_owner(edit self, request: Str) {
+  @model.check_owner(request, send("owner", request))
+}
+
+fn Session.ask_as_board(edit self, key: Str, request: Str) -> Text {
+  if not @signed_in.has(key) {
+    greeting = send(key, "BOARD {key}")
+    expect greeting == if @model.holder_of(key) is none { "ERR denied" } else { "OK" }
+    if greeting != "OK" { return greeting }
+    @signed_in.add(key)
+  }
+
+  reply = send(key, request)
+  @model.check_board(key, request, reply)
+  if reply == "ERR denied" { @signed_in.swap_remove(key) }
+  reply
+}
+
+fn Session.crash(edit self) {
+  if @rng.below(2) == 0 { kill() } else { power_loss() }
+  for key in @signed_in { close(key) }
+  @signed_in = Set()
+  close("owner")
+  start([])
+  sign_in_owner("owner")
+}
+
+fn Session.take_a_step(edit self) {
+  (name, key) = (@pick(session_names), @pick(session_keys))
+  outcome = @pick(["PASS", "PASS", "FAIL"])
+  match @rng.below(24) {
+    0..=2 => @ask_as_owner("ADD {name} {key}")
+    3..=4 => @ask_as_owner("REPLACE {name} {key}")
+    5 => @ask_as_owner("REMOVE {name}")
+    6..=7 => @ask_as_owner("LIMIT {@pick(["0", "1", "1", "2", "2", "3", "4", "5"])}")
+    8 => @crash()
+    9 => _ = @ask_as_board(key, @pick(["NEXT", "NEXT {name}"]))
+
+    // This ticket may be another board's, or discarded, or reported already, or made up.
+    10..=13 => {
+      ticket = @pick(@model.tickets_seen.map(seen => "{seen}") + ["999"])
+      _ = @ask_as_board(key, "REPORT {ticket} {outcome}")
+    }
+    else => {
+      reply = @ask_as_board(key, "NEXT")
+      if reply.words().list() is ["TEST", ticket, _] {
+        _ = @ask_as_board(key, "REPORT {ticket} {outcome}")
+      }
+    }
+  }
+}
+
+test "through every command and crashes between them, each reply is the model's" (seed: u64) {
+  with_server(() => {
+    var session = Session { rng: random.new(seed) }
+    for at in reverse 0..3 {
+      session.ask_as_owner("ADD {session_names[at]} {session_keys[at]}")
+    }
+
+    for _ in 0..50 {
+      session.take_a_step()
+      for question in ["STATUS", "EXPLAIN", "SUGGEST", "VERDICTS"] {
+        session.ask_as_owner(question)
+      }
+    }
   })
 }

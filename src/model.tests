@@ -1,0 +1,167 @@
+// A slow, plain model of the whole protocol, written from README.md and NOTES.md. It knows boards
+// by name, tries every set of them, and shares no code with the server.
+
+data Pair { tester: Text, subject: Text }
+
+data Said { pair: Pair, is_failure: Bool }
+
+pub type Model {
+  pub readonly keys: Map<Text, Text> = Map(),  // by the board's name
+  limit: Int = 3,
+  tickets: Map<Int, Pair> = Map(),
+  pub readonly tickets_seen: List<Int> = [],
+  said: List<Said> = [],
+}
+
+pub fn Model.new() -> Model { Model {} }
+
+pub fn Model.holder_of(self, key: Str) -> Text? {
+  @keys.keys().first_where(name => @keys[name] == key)
+}
+
+// Checks the reply to one of the owner's requests, and makes any change that it asked for.
+pub fn Model.check_owner(edit self, request: Str, reply: Str) {
+  match request.words().list() {
+    ["STATUS" | "EXPLAIN" | "SUGGEST"] if @explanations().is_empty() =>
+      expect reply == "UNEXPLAINED {@limit}"
+    ["STATUS"] => expect reply == @status()
+    ["EXPLAIN"] => @check_explanations(reply)
+    ["SUGGEST"] => @check_suggestion(reply)
+    ["VERDICTS"] => expect reply == listing(@said.map(each => each.line()))
+    ["ADD", name, key] => expect reply == @add(name, key)
+    ["REPLACE", name, key] => expect reply == @replace(name, key)
+    ["REMOVE", name] => expect reply == @remove(name)
+    ["LIMIT", limit] => {
+      expect reply == "OK"
+      @limit = number(limit)
+    }
+    else => panic("the model doesn't know {request}")
+  }
+}
+
+// The same, for a request from the board that signed in with this key.
+pub fn Model.check_board(edit self, key: Str, request: Str, reply: Str) {
+  match (@holder_of(key), request.words().list()) {
+    (none, _) => expect reply == "ERR denied"
+    (some(name), ["NEXT"]) => @check_next(name, reply)
+    (some(name), ["REPORT", ticket, outcome]) =>
+      expect reply == @report(name, number(ticket), outcome == "FAIL")
+    else => expect reply == "ERR bad"
+  }
+}
+
+fn Model.add(edit self, name: Str, key: Str) -> Text {
+  if @keys.has(name) { return "ERR exists" }
+  if @holder_of(key) is not none { return "ERR taken" }
+  @keys[name] = key
+  "OK"
+}
+
+fn Model.remove(edit self, name: Str) -> Text {
+  if @keys.swap_remove(name) is none { return "ERR missing" }
+  @said.retain(each => each.pair.tester != name and each.pair.subject != name)
+  @tickets.retain((_, pair) => pair.tester != name and pair.subject != name)
+  "OK"
+}
+
+fn Model.replace(edit self, name: Str, key: Str) -> Text {
+  if not @keys.has(name) { return "ERR missing" }
+  if @holder_of(key) is some(holder) and holder != name { return "ERR taken" }
+  _ = @remove(name)
+  @add(name, key)
+}
+
+fn Model.report(edit self, name: Str, ticket: Int, is_failure: Bool) -> Text {
+  pair = @tickets.get(ticket) else return "ERR stale"
+  if pair.tester != name { return "ERR stale" }
+  @said.push_unique(Said { pair, is_failure })
+  "OK"
+}
+
+fn Model.explanations(self) -> List<List<Text>> {
+  var sets: List<List<Text>> = [[]]
+  for name in @keys.keys() { sets += sets.map(set => set + [name]) }
+  sets.filter(set => {
+    set.size <= @limit
+      and @said.all(
+        each => set.has(each.pair.tester) or each.is_failure == set.has(each.pair.subject)
+      )
+  })
+}
+
+fn Model.status(self) -> Text {
+  sets = @explanations()
+  names = @keys.keys()
+  listing([
+    "limit {@limit}",
+    "explanations {sets.size}",
+    line_of("cleared", names.filter(name => times_faulty(name, sets) == 0)),
+    line_of("condemned", names.filter(name => times_faulty(name, sets) == sets.size)),
+    line_of("uncertain", names.filter(name => 0 < times_faulty(name, sets) < sets.size)),
+  ])
+}
+
+// Explanations of one size may come in any order.
+fn Model.check_explanations(self, reply: Str) {
+  expected = listing(@explanations().map(set => line_of("faulty", set)))
+  expect reply.lines()[0] == expected.lines()[0]
+  expect reply.lines().sorted() == expected.lines().sorted()
+  expect reply.lines()[1..].map(line => line.words().count()).is_sorted()
+}
+
+// Returns the useful tests that tie for best, each with the number that it's sure to rule out.
+fn Model.best_tests(self, testers: [Text]) -> List<(Pair, Int)> {
+  sets = @explanations()
+  var ranked = List<(Pair, (Int, Int, Int))>()
+  for tester in testers {
+    trusting = sets.filter(set => not set.has(tester))
+    for subject in @keys.keys() {
+      pair = Pair { tester, subject }
+      if trusting.is_empty() or tester == subject or @said.any(each => each.pair == pair) {
+        continue
+      }
+
+      blaming = times_faulty(subject, trusting)
+      times_tested = @said.count(each => each.pair.subject == subject)
+      ranked.push((pair, (min(blaming, trusting.size - blaming), trusting.size, -times_tested)))
+    }
+  }
+
+  ranked
+    .filter(((_, rank)) => ranked.all(((_, other)) => other <= rank))
+    .map(((pair, rank)) => (pair, rank.0))
+}
+
+fn Model.check_suggestion(self, reply: Str) {
+  best = @best_tests(@keys.keys()).map(((pair, count)) => "OK {pair.tester} {pair.subject} {count}")
+  expect if best.is_empty() { reply == "NONE" } else { best.has(reply) }
+}
+
+fn Model.check_next(edit self, name: Str, reply: Str) {
+  best = @best_tests([name]).map(((pair, _)) => pair)
+  expect (reply == "WAIT") == best.is_empty()
+  if best.is_empty() { return }
+
+  ["TEST", word, subject] = reply.words().list() else panic("the reply was {reply}")
+  (ticket, pair) = (number(word), Pair { tester: name, subject })
+  expect best.has(pair)
+  if @tickets.values().has(pair) {
+    expect @tickets.get(ticket) == pair
+  } else {
+    expect not @tickets_seen.has(ticket)
+    @tickets_seen.push(ticket)
+    @tickets[ticket] = pair
+  }
+}
+
+fn Said.line(self) -> Text {
+  "{@pair.tester} {if @is_failure { "failed" } else { "passed" }} {@pair.subject}"
+}
+
+fn times_faulty(name: Str, sets: [List<Text>]) -> Int { sets.count(set => set.has(name)) }
+
+fn line_of(label: Str, names: [Text]) -> Text { "{label} {names.sorted().join(" ")}".trim_end() }
+
+fn listing(lines: [Text]) -> Text { "OK {lines.size}\n{lines.join("\n")}".trim_end() }
+
+fn number(word: Str) -> Int { word.to_int() else panic("{word} isn't a number") }
