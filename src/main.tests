@@ -312,7 +312,14 @@ test "a verdict that can't be saved doesn't count, and can be sent again" {
   })
 }
 
-// These two run many times, with a crash, a power cut or a bad disk at each write and sync in turn.
+// Restarts the server without what it hadn't synced, and signs in the connection called "after".
+fn cut_the_power() {
+  power_loss()
+  start([])
+  sign_in_owner("after")
+}
+
+// These run many times, with a crash, a power cut or a bad disk at each write and sync in turn.
 test "whatever fails, a confirmed verdict is kept" {
   with_three_boards(() => {
     expect send("ada", "NEXT") == "TEST 1 bo"
@@ -335,6 +342,92 @@ test "whatever fails, a replacement happens whole or not at all, and a confirmed
     was_saved = found.0 == "OK 0" and found.1 == "OK"
     was_dropped = found.0 == "OK 1\nada failed bo" and found.1 == "ERR denied"
     expect was_saved or (was_dropped and reply != "OK")
+  })
+}
+
+test "whatever fails, a removal happens whole or not at all, and a confirmed one is kept" {
+  with_three_boards(() => {
+    expect send("ada", "NEXT") == "TEST 1 bo"
+    expect send("ada", "REPORT 1 FAIL") == "OK"
+    reply = simulate(() => send("owner", "REMOVE bo"))
+
+    cut_the_power()
+    expect send("ada again", "BOARD {key_of("ada")}") == "OK"
+    found = [
+      send("after", "VERDICTS"),
+      send("bo again", "BOARD {key_of("bo")}"),
+      send("ada again", "REPORT 1 FAIL"),
+    ].join("/")
+    expect found == "OK 0/ERR denied/ERR stale"
+      or (found == "OK 1\nada failed bo/OK/OK" and reply != "OK")
+  })
+}
+
+test "whatever fails, a board is added whole or not at all, and a confirmed one is kept" {
+  with_server(() => {
+    reply = simulate(() => send("owner", "ADD ada {key_of("ada")}"))
+
+    cut_the_power()
+    found = [send("after", "EXPLAIN"), send("ada", "BOARD {key_of("ada")}")].join("/")
+    expect found == "OK 2\nfaulty\nfaulty ada/OK"
+      or (found == "OK 1\nfaulty/ERR denied" and reply != "OK")
+  })
+}
+
+test "whatever fails, a confirmed limit is kept" {
+  with_server(() => {
+    reply = simulate(() => send("owner", "LIMIT 5"))
+
+    cut_the_power()
+    status = send("after", "STATUS")
+    expect status.lines()[1] == "limit 5" or (status.lines()[1] == "limit 3" and reply != "OK")
+  })
+}
+
+test "whatever fails, a ticket that was handed out keeps its test" {
+  with_three_boards(() => {
+    reply = simulate(() => send("ada", "NEXT"))
+    expect reply is "TEST 1 bo" | "ERR down" | ""
+
+    cut_the_power()
+    for name in ["ada", "cy"] { expect send("{name} again", "BOARD {key_of(name)}") == "OK" }
+    found = [
+      send("cy again", "NEXT"),
+      send("ada again", "REPORT 1 FAIL"),
+      send("after", "VERDICTS"),
+    ].join("/")
+    expect found == "TEST 2 ada/OK/OK 1\nada failed bo"
+      or (found == "TEST 1 ada/ERR stale/OK 0" and reply != "TEST 1 bo")
+  })
+}
+
+// A repeat changes nothing, so it might be confirmed on the strength of a write that was never
+// synced.
+test "whatever fails, a report that's confirmed on its second try is kept" {
+  with_three_boards(() => {
+    expect send("ada", "NEXT") == "TEST 1 bo"
+    _ = simulate(() => send("ada", "REPORT 1 FAIL"))
+    expect send("ada again", "BOARD {key_of("ada")}") == "OK"
+    expect send("ada again", "REPORT 1 FAIL") == "OK"
+
+    cut_the_power()
+    expect send("after", "VERDICTS") == "OK 1\nada failed bo"
+  })
+}
+
+test "a verdict that's still being saved isn't shown, and its repeat isn't confirmed" {
+  with_three_boards(() => {
+    expect send("ada", "NEXT") == "TEST 1 bo"
+    expect send("ada again", "BOARD {key_of("ada")}") == "OK"
+    set_disk_fault(:slow(2s))
+    for name in ["ada", "ada again"] {
+      expect write_bytes(name, "REPORT 1 FAIL\n", 200ms).bytes() == ""
+    }
+
+    expect send("owner", "VERDICTS") == "OK 0"
+
+    for name in ["ada", "ada again"] { expect write_bytes(name, "", 10s).bytes() == "OK\n" }
+    expect send("owner", "VERDICTS") == "OK 1\nada failed bo"
   })
 }
 
