@@ -2,7 +2,7 @@
 import random
 import tasks
 import server/scenarios {
-  checkpoint, close, kill, power_loss, send_sigterm, set_disk_fault, start, write_bytes,
+  checkpoint, close, kill, power_loss, send_sigterm, set_disk_fault, start, wait, write_bytes,
 }
 import ./model { Model }
 
@@ -490,6 +490,84 @@ test "a board that leaks connections can't shut the others out" {
     expect send("ada again", "BOARD {key_of("ada")}") == "OK"
     expect send("ada again", "NEXT") == "TEST 1 bo"
     expect standings() == "cleared/condemned/uncertain ada bo cy"
+  })
+}
+
+// This only listens, so it doesn't keep the connection alive.
+fn is_open(connection: Str) -> Bool {
+  reply = write_bytes(connection, "", 1ms)
+  expect reply.bytes() == ""
+  not reply.is_closed()
+}
+
+test "a full server is busy until a board has been idle for five seconds, and never drops its owner" {
+  with_server(() => {
+    expect send("owner", "ADD ada {key_of("ada")}") == "OK"
+    owners = List.filled_by(254, number => "owner {number}")
+    for name in owners { sign_in_owner(name) }
+    expect send("ada", "BOARD {key_of("ada")}") == "OK"
+
+    wait(4s)
+    reply = write_bytes("turned away", "OWNER {owner_token}\nREMOVE ada\n", 500ms)
+    expect reply.bytes() == "ERR busy\n"
+    expect reply.is_closed()
+    expect is_open("ada")
+
+    wait(2s)
+    expect send("newcomer", "BOARD {key_of("ada")}") == "OK"
+    expect not is_open("ada")
+    expect is_open("owner") and owners.all(name => is_open(name))
+  })
+}
+
+test "a connection is closed after ten silent minutes, which each request starts again" {
+  with_server(() => {
+    add_board("ada")
+    (name, request, reply) = each(("ada", "NEXT", "WAIT"), ("owner", "VERDICTS", "OK 0"))
+    wait(9m)
+    expect send(name, request) == reply
+
+    wait(10m - 2s)
+    expect is_open(name)
+    wait(4s)
+    expect not is_open(name)
+  })
+}
+
+test "a connection that never signs in is closed after ten minutes too" {
+  with_server(() => {
+    expect is_open("mute")
+    wait(10m - 2s)
+    expect is_open("mute")
+    wait(4s)
+    expect not is_open("mute")
+  })
+}
+
+test "a request that's cut off, or takes over 30 seconds to arrive, isn't run" {
+  with_server(() => {
+    for name in ["b1", "b12"] { add_board(name) }
+    sign_in_owner("cut off")
+    expect write_bytes("cut off", "REMOVE b1", 28s).bytes() == ""
+    expect is_open("cut off")
+    if each(true, false) {
+      close("cut off")
+    } else {
+      wait(4s)
+      expect not is_open("cut off")
+    }
+
+    wait(1s)
+    expect standings() == "cleared/condemned/uncertain b1 b12"
+  })
+}
+
+test "a line that isn't text closes the connection" {
+  with_server(() => {
+    add_board("ada")
+    reply = write_bytes("ada", [0xff, 0, '\n'], 1s)
+    expect reply.bytes() == "ERR unknown\n"
+    expect reply.is_closed()
   })
 }
 
