@@ -2,7 +2,8 @@
 import random
 import tasks
 import server/scenarios {
-  checkpoint, close, kill, power_loss, send_sigterm, set_disk_fault, start, wait, write_bytes,
+  checkpoint, close, count_files_containing, kill, power_loss, send_sigterm, set_disk_fault, start,
+  wait, write_bytes,
 }
 import ./model { Model }
 
@@ -56,6 +57,43 @@ test "a board can't use the owner's commands" {
     before = send("owner", "STATUS")
     expect send("ada", each("LIMIT 0", "ADD bo {key_of("bo")}", "STATUS")) == "ERR unknown"
     expect send("owner", "STATUS") == before
+  })
+}
+
+test "no reply depends on a board's key, and no key or token reaches the log or the disk" {
+  secret = each("the-first-secret-0123", "quite-another-secret-456789")
+  with_server(() => {
+    since = checkpoint()
+    sign_in_owner("again")
+    add_board("ada")
+    for (connection, request, reply) in [
+      ("owner", "ADD bodkin {secret}", "OK"),
+      ("owner", "ADD bodkin {secret}", "ERR exists"),
+      ("owner", "ADD cy {secret}", "ERR taken"),
+      ("owner", "ADD Cy {secret}", "ERR bad"),
+      ("owner", "REPLACE cy {secret}", "ERR missing"),
+      ("bodkin", "BOARD {secret}", "OK"),
+      ("bodkin", "NEXT", "TEST 1 ada"),
+      ("ada", "NEXT", "TEST 2 bodkin"),
+      ("ada", "REPORT 1 FAIL", "ERR stale"),
+      ("ada", "REPORT 2 FAIL", "OK"),
+      ("owner", "VERDICTS", "OK 1\nada failed bodkin"),
+      ("guesser", "BOARD the-first-secret-012", "ERR denied"),
+      ("typist", "BOARD {secret}x", "ERR denied"),
+      ("climber", "OWNER {secret}", "ERR denied"),
+      ("bodkin", "BOARD {secret}", "ERR unknown"),
+    ] {
+      expect send(connection, request) == reply
+    }
+
+    set_disk_fault(:full)
+    expect send("again", "REPLACE bodkin {secret}") == "ERR down"
+
+    // The searches do find what's there.
+    expect since.was_logged("can't save a change") and count_files_containing("bodkin") > 0
+    for hidden in [secret, owner_token] {
+      expect since.places_reached(hidden).is_empty() and count_files_containing(hidden) == 0
+    }
   })
 }
 
