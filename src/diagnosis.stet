@@ -35,6 +35,9 @@ pub fn diagnose(evidence: Evidence) -> Diagnosis? {
   explanations = evidence.explanations()
   if explanations.is_empty() { return none }
 
+  // Naming an explanation saves the prover a long search for one.
+  prove evidence.is_explained_by(explanations[0])
+
   seats = evidence.boards.seats()
   cleared = seats.filter(seat => explanations.all(faulty => not faulty.has(seat)))
   condemned = seats.filter(seat => explanations.all(faulty => faulty.has(seat)))

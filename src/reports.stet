@@ -38,10 +38,13 @@ pub proof fn status_misjudges_nobody(bench: Bench, broken: SeatSet, seat: Seat) 
   claim status(bench).parts('\n') is [_, _, _, cleared, condemned, _]
     and not mentions(if broken.has(seat) { cleared } else { condemned }, name_of(bench, seat))
 
+  // The diagnosis has the right seats, and no two boards share a name.
   diagnosis.nobody_is_misjudged(bench.evidence(), broken)
   if diagnose(bench.evidence()) is some(found) and status(bench) returns reply {
     lines = reply.parts('\n')
     only_those_are_mentioned(lines[3], "cleared", bench, found.cleared, seat)
+
+    // The same goes for the next line.
     only_those_are_mentioned(lines[4], "condemned", bench, found.condemned, seat)
   }
 }
@@ -104,11 +107,9 @@ fn listing(lines: [Text]) -> Text {
   claim result.parts('\n') == ["OK {lines.size}"] + lines
 
   var reply = "OK {lines.size}"
-  proof parts_one(reply, '\n')
   for at, line in lines {
     invariant reply.parts('\n') == ["OK {lines.size}"] + lines[..at]
 
-    proof parts_join(reply, '\n', line)
     reply.add("\n{line}")
   }
 
@@ -122,7 +123,6 @@ fn line_of_names(bench: Bench, label: Str, seats: [Seat]) -> Text {
   var names = seats.map(seat => bench.name_at(seat))
   spec unsorted = names
   names.sort()
-  prove is_permutation(names, unsorted)
   prove unsorted.map(each => each.bytes) == seats.map(seat => name_of(bench, seat))
   proof permutation_map(names, unsorted, each => each.bytes)
   prove every name in names { is_word(name) }

@@ -44,7 +44,6 @@ pub fn SeatSet.subsets(self, max_size: Size) -> List<SeatSet> {
   for seat in 0..seat_count {
     // So far, `found` has the answer's sets that use only the earlier seats.
     invariant every set: SeatSet { found.has(set) == is_found_before(seat, set, self, max_size) }
-    invariant found.all_distinct(set => set)
 
     if @has(seat) { found = with_and_without(found, seat, max_size) }
     prove every set: SeatSet {
