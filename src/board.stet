@@ -41,7 +41,8 @@ fn carry_out(edit bench: Bench, key: KeyHash, words: [Str]) -> Text {
             fails :stale
           }
         }
-        else => fails
+        ["NEXT" | "REPORT", ..] => fails :bad
+        else => fails :unknown
       }
     }
   }

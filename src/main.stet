@@ -26,7 +26,7 @@ claim before board.respond(key, _) inside talk.serve {
   any talk.sign_in(_, _, _) returned caller { caller == :board(key) }
 }
 
-// Nothing else changes the bench, so the claims on those commands cover every change.
+// Only those commands save a change, or call a method that edits the bench.
 claim never uses saved_state.Database.change except [state.change]
 claim never uses state.change except [owner.respond, board.respond]
 claim never uses Bench.add except [owner.make_change]

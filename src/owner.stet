@@ -14,6 +14,10 @@ pub fn respond(words: [Str]) -> Text {
     state.change returned _ and make_change returned _
   }
 
+  claim if succeeds and not asks_for_change(words) {
+    state.change never called and any answer(_, _) returned reply { reply == result }
+  }
+
   match words {
     ["ADD" | "REPLACE" | "REMOVE" | "LIMIT", ..] => {
       state.change(bench => make_change(edit bench, words))
