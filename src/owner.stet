@@ -34,19 +34,19 @@ spec fn asks_for_change(words: [Str]) -> Bool {
 }
 
 fn make_change(edit bench: Bench, words: [Str]) {
-  claim if fails { identical(bench, old bench) }
+  spec was = old bench
+  claim if fails { identical(bench, was) }
   claim match words {
     ["ADD", name, key] if parse_board(name, key) returns board =>
-      succeeds == (old bench).can_add(board) and (fails or bench.has_added(old bench, board))
-    ["REPLACE", name, key] if parse_board(name, key) returns board => succeeds
-        == (old bench).can_replace(board)
-      and (fails or bench.has_swapped(old bench, name, board))
-    ["REMOVE", name] => succeeds == (old bench).has_board_named(name)
-      and (fails or bench.has_swapped(old bench, name, none))
+      succeeds == was.can_add(board) and (fails or bench.has_added(was, board))
+    ["REPLACE", name, key] if parse_board(name, key) returns board =>
+      succeeds == was.can_replace(board) and (fails or bench.has_swapped(was, name, board))
+    ["REMOVE", name] =>
+      succeeds == was.has_board_named(name) and (fails or bench.has_swapped(was, name, none))
     ["LIMIT", word] if word.parse_digits(10) is some(limit) and limit <= 5 => succeeds
       and bench.fault_limit == limit
-      and identical(bench.boards, (old bench).boards)
-      and bench.has_same_tests(old bench)
+      and identical(bench.boards, was.boards)
+      and bench.has_same_tests(was)
     else => fails :bad
   }
 

@@ -65,6 +65,9 @@ fn sign_in(socket: net.Conn, words: [Str], owner_tokens: config.Tokens) -> Calle
     words is ["BOARD", key] and board_keys.hash_of(key) == hash
   }
 
+  claim if succeeds and result is :owner { auth_throttle.verify_token_text returned :valid(_) }
+  claim before auth_throttle.verify_token_text(_, token, _) { words == ["OWNER", token] }
+
   match words {
     ["OWNER", token] => match auth_throttle.verify_token_text(socket, token, owner_tokens) {
       :valid(_) => :owner
