@@ -8,6 +8,10 @@
 - **Does "may say anything" include posing as another board, or as the owner?** We assume so. Each
   board signs in with a key of its own, and the owner with a token.
 - **Who sets the fault limit?** The owner does, at any time. It starts at 3.
+- **Might a broken board keep hundreds of connections busy?** We assume that it may leak them, but
+  not that it keeps them all talking. One that did would fill the server, and an owner who wasn't
+  connected already would get `ERR busy` until it was unplugged. A limit for each address would stop
+  that, but would also limit boards that share a gateway.
 
 ## Rules that must always hold
 An *explanation* is a set of boards, no larger than the fault limit, such that every board outside
@@ -37,7 +41,10 @@ it has told the truth.
   subject that has been tested least.
 - While no explanation fits, boards are told to wait, but their reports are still recorded.
 - Changing the limit keeps every verdict.
-- `REPLACE` may keep the key, as after a repair. If the key changes, the old board is shut out at
-  its next request, even on a connection that it had open.
+- `REPLACE` may keep the key, as after a repair. If the key changes or the board is removed, the old
+  board is shut out at its next request, valid or not, even on a connection that it had open.
+- A request that's cut off isn't run. Nor is one that takes over 30 seconds to arrive, and its
+  connection is closed.
+- No reply, log line or saved file has a board's key or the owner's token.
 - A connection that's silent for ten minutes is closed. There's room for 256, and when they're all
   taken, a newcomer displaces a board's that has been idle for five seconds.

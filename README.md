@@ -72,27 +72,64 @@ A rejected request gets `ERR` and a word, and changes nothing:
 request may or may not have taken effect.
 
 ## What's proved
-These are about the functions that decide, for any bench and any verdicts:
-- A board is condemned exactly when it's faulty in every explanation, and cleared exactly when it's
-  healthy in all. There's no diagnosis exactly when no explanation fits.
-- If no more boards are broken than the limit and the healthy ones told the truth, there is a
-  diagnosis, and it condemns no healthy board and clears no broken one.
-- Replacing or removing a board discards exactly the verdicts and tickets by or about it. A
-  discarded ticket never comes back.
-- A report is accepted exactly when its ticket is that board's own. It adds only that verdict, and
-  takes none back.
-- A test that's picked is new and could rule out an explanation, and one is picked whenever there is
-  such a test. No other that those testers could run is sure to rule out more of the list of
-  explanations. That the list has no repeats, and so that counts are right, is only tested.
+These hold for any bench and any verdicts.
 
-The rest is only tested: signing in, parsing, that each command calls the right function for the
-right board, the wording of replies, how ties between tests are broken, boards that call at once,
-and that confirmed changes survive crashes and power cuts. Random sessions are compared with a model
-that tries every set of boards, and test/run.stet runs a full bench through the built server.
+**The diagnosis**
+- A board is condemned exactly when it's faulty in every explanation, and cleared exactly when it's
+  healthy in all. `STATUS` has each board's name once, on the right line.
+- If no more boards are broken than the limit and the healthy ones told the truth, `STATUS` gives a
+  diagnosis, and it condemns no healthy board and clears no broken one.
+- Every explanation is found, and none twice, so the counts in `STATUS` and `SUGGEST` are right.
+  `EXPLAIN` gives the page that was asked for, the smallest first. All three reply `UNEXPLAINED`
+  exactly when none fits. `VERDICTS` lists every verdict, in order.
+- A board that has reported both outcomes of one test is condemned, unless no explanation fits.
+
+**The next test**
+- A test that `NEXT` or `SUGGEST` names is new and could rule out an explanation, and one is named
+  whenever there is such a test. No other is sure to rule out more. For `NEXT`, all that is among
+  the asking board's own tests. A condemned board is given none.
+
+**The commands**, from a request's words to the bench that it leaves
+- Whatever a board sends, the boards and the limit stay as they were, no verdict or ticket is lost
+  or changed, and any new one belongs to the board that has its key. A request under a key that no
+  board has any longer is denied.
+- `NEXT` adds at most the ticket in its reply. A well-formed `REPORT` is accepted exactly when its
+  ticket is that board's own, and adds at most that verdict.
+- A well-formed `ADD` is accepted exactly when its name, its key and a seat are free, and only fills
+  an empty seat. A new board has no verdicts or tickets. `LIMIT` changes only the limit.
+- A well-formed `REPLACE` or `REMOVE` is accepted exactly when the board exists and no other has the
+  new key. It discards exactly the verdicts and tickets by or about that board, and leaves the other
+  boards and the limit alone. A discarded ticket never comes back.
+- A rejected command changes nothing, and nor do the owner's questions.
+
+**The server**
+- The owner's commands run only on a connection whose token was accepted, and a board's only under
+  the key that its connection gave. No other code asks the store for a change.
+- A change is confirmed only after the store has said that it's saved.
+
+The proofs take the library's word for the store and for checking a token, and treat two keys as the
+same if their SHA-256 hashes are. They say nothing of a request that panics, or runs out of time or
+memory.
+
+## What's only tested
+- Reading lines and sending replies, the few lines that pass the saved bench to a command, and
+  refusing an unknown key at sign-in.
+- Which names are valid, which of `exists`, `missing`, `taken` and `full` the owner is told, the
+  order of the names on a line, and how ties between tests are broken.
+- That confirmed changes survive. Each command that saves is tried with a crash, a power cut and a
+  bad disk at each write.
+- Boards that call at once, a full server, and connections that are silent or slow.
+- That keys and the token stay out of replies, the log and the disk.
+
+Random sessions of every command, with crashes between them, are compared with a model that tries
+every set of boards. test/run.stet runs a full bench through the built server. Two causes of
+`ERR busy` are neither proved nor tested: too many wrong tokens from a public address, and a
+question that's canceled midway.
 
 ## The code
 - **seats**, **evidence**, **diagnosis** and **planning** go from sets of boards to explanations, a
   diagnosis and a next test.
-- **bench** has the boards, tickets and verdicts, and **state** saves it.
+- **bench** has the boards, tickets and verdicts, and **state** saves it. **bench_terms** has the
+  terms that claims use to describe a change.
 - **talk** handles a connection, **board** and **owner** carry out the commands, and **reports**
-  words the owner's replies.
+  words the owner's replies. **main** has the claims about the whole server.
