@@ -104,7 +104,7 @@ These hold for any bench and any verdicts.
 
 **The server**
 - The owner's commands run only on a connection whose token was accepted, and a board's only under
-  the key that its connection gave. No other code asks the store for a change.
+  the key that its connection gave. No other code calls the methods that edit the bench.
 - A change is confirmed only after the store has said that it's saved.
 
 The proofs take the library's word for the store and for checking a token, and treat two keys as the

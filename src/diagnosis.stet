@@ -31,6 +31,11 @@ pub fn diagnose(evidence: Evidence) -> Diagnosis? {
   }
 
   claim if result is some(found) { found.explanation_count == evidence.explanations().size }
+  claim if result is some(found) {
+    found.cleared.all_distinct(seat => seat)
+      and found.condemned.all_distinct(seat => seat)
+      and found.uncertain.all_distinct(seat => seat)
+  }
 
   explanations = evidence.explanations()
   if explanations.is_empty() { return none }

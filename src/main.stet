@@ -26,7 +26,7 @@ claim before board.respond(key, _) inside talk.serve {
   any talk.sign_in(_, _, _) returned caller { caller == :board(key) }
 }
 
-// Only those commands save a change, or call a method that edits the bench.
+// Only those commands call `change`, or the methods that edit the bench.
 claim never uses saved_state.Database.change except [state.change]
 claim never uses state.change except [owner.respond, board.respond]
 claim never uses Bench.add except [owner.make_change]
