@@ -531,6 +531,14 @@ test "a board that leaks connections can't shut the others out" {
   })
 }
 
+test "a board that leaks connections in a burst can't shut the owner out" {
+  with_three_boards(() => {
+    _ = tasks.map_index(300, number => send("leak {number}", "BOARD {key_of("bo")}"))
+    sign_in_owner("again")
+    expect send("again", "REMOVE bo") == "OK"
+  })
+}
+
 // This only listens, so it doesn't keep the connection alive.
 fn is_open(connection: Str) -> Bool {
   reply = write_bytes(connection, "", 1ms)
