@@ -546,6 +546,61 @@ fn is_open(connection: Str) -> Bool {
   not reply.is_closed()
 }
 
+// What a broken board may do with a connection, which it then leaves open.
+type Abuse =
+  | says_nothing
+  | half_signs_in
+  | signs_in
+  | half_asks
+  | keeps_asking
+  | floods
+  | guesses
+  | babbles
+
+fn abuse(connection: Str, key: Str, how: Abuse) {
+  opening = match how {
+    :says_nothing => ""
+    :half_signs_in => "BOARD {key}"
+    :signs_in | :keeps_asking | :floods => "BOARD {key}\n"
+    :half_asks => "BOARD {key}\nNE"
+    :guesses => "BOARD {key}x\n"
+    :babbles => "BOARD {key}\n{"x".repeat(1000)}"
+  }
+
+  if write_bytes(connection, opening, 1ms).is_closed() { return }
+  match how {
+    :keeps_asking => for _ in 0..8 {
+      if write_bytes(connection, "NEXT\n", 1s).is_closed() { return }
+      wait(1s)
+    }
+    :floods => _ = write_bytes(connection, "NEXT\n".repeat(10), 0s)
+    else => {}
+  }
+}
+
+test "whatever broken boards do with their connections, the others get in and stay in" {
+  (how, gap) = (each(Abuse.all), each(0s, 10ms, 30ms))
+  with_three_boards(() => {
+    add_board("di")
+    expect send("ada", "NEXT") == "TEST 1 bo"
+    _ = tasks.all(
+      () => tasks.map_index(300, number => {
+        wait(gap * number)
+        abuse("abused {number}", key_of(if number % 2 == 0 { "bo" } else { "di" }), how)
+      }),
+      () => for round in 0..10 {
+        wait(1s)
+        sign_in_owner("owner {round}")
+        expect send("cy {round}", "BOARD {key_of("cy")}") == "OK"
+      },
+    )
+
+    // These two have been silent all along.
+    expect send("ada", "REPORT 1 FAIL") == "OK"
+    expect send("owner", "VERDICTS") == "OK 1\nada failed bo"
+  })
+}
+
 test "a full server is busy until a board has been idle for five seconds, and never drops its owner" {
   with_server(() => {
     expect send("owner", "ADD ada {key_of("ada")}") == "OK"
