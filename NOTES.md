@@ -8,10 +8,7 @@
 - **Does "may say anything" include posing as another board, or as the owner?** We assume so. Each
   board signs in with a key of its own, and the owner with a token.
 - **Who sets the fault limit?** The owner does, at any time. It starts at 3.
-- **Might a broken board keep hundreds of connections busy?** We assume that it may leak them, but
-  not that it keeps them all talking. One that did would fill the server, and an owner who wasn't
-  connected already would get `ERR busy` until it was unplugged. A limit for each address would stop
-  that, but would also limit boards that share a gateway.
+- **How many connections does a board need at once?** We assume that four are plenty.
 
 ## Rules that must always hold
 An *explanation* is a set of boards, no larger than the fault limit, such that every board outside
@@ -29,6 +26,8 @@ it has told the truth.
 6. A test that the server picks is new and could rule out an explanation, and it picks one whenever
    there is one.
 7. Whatever the server has confirmed survives a crash or a power cut.
+8. No board holds more than four connections, and nobody who has signed in loses a connection because
+   of another board.
 
 ## Other rules
 - A board that reports both a pass and a failure for one test has both verdicts kept, so it's faulty
@@ -47,4 +46,6 @@ it has told the truth.
   connection is closed.
 - No reply, log line or saved file has a board's key or the owner's token.
 - A connection that's silent for ten minutes is closed. There's room for 256, and when they're all
-  taken, a newcomer displaces a board's that has been idle for five seconds.
+  taken, a newcomer displaces one that hasn't signed in after five seconds, or sooner in a flood.
+- Connections that a removed or replaced board left open count toward the four of the next board in
+  its seat, and give way first.

@@ -36,7 +36,8 @@ The status is then:
 
 ## The protocol
 A request is one line of words, of up to 256 bytes. A connection's first line is `BOARD key` or
-`OWNER token`, which gets `OK`. A listing is `OK n` followed by n lines.
+`OWNER token`, which gets `OK`. A listing is `OK n` followed by n lines. A board may have four
+connections at once. A fifth closes its oldest, so it can always come back after a restart.
 
 | A board sends | The reply |
 |-|-|
@@ -119,6 +120,7 @@ memory.
 - That confirmed changes survive. Each command that saves is tried with a crash, a power cut and a
   bad disk at each write.
 - Boards that call at once, a full server, and connections that are silent or slow.
+- That a board keeps at most four connections, and can't crowd out the others.
 - That keys and the token stay out of replies, the log and the disk.
 
 Random sessions of every command, with crashes between them, are compared with a model that tries
@@ -131,5 +133,6 @@ question that's canceled midway.
   diagnosis and a next test.
 - **bench** has the boards, tickets and verdicts, and **state** saves it. **bench_terms** has the
   terms that claims use to describe a change.
-- **talk** handles a connection, **board** and **owner** carry out the commands, and **reports**
-  words the owner's replies. **main** has the claims about the whole server.
+- **talk** handles a connection, and **places** limits how many a board has. **board** and **owner**
+  carry out the commands, and **reports** words the owner's replies. **main** has the claims about
+  the whole server.

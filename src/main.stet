@@ -13,6 +13,7 @@ import server/saved_state
 import ./bench { Bench }
 import ./board
 import ./owner
+import ./places { Places, Roster }
 import ./state { database }
 import ./talk
 
@@ -23,7 +24,7 @@ claim before owner.respond(_) inside talk.serve {
 
 // A board's command runs under the key that its connection signed in with.
 claim before board.respond(key, _) inside talk.serve {
-  any talk.sign_in(_, _, _) returned caller { caller == :board(key) }
+  any talk.sign_in(_, _, _) returned caller { caller is :board(given, _) and given == key }
 }
 
 // Only those commands call `change`, or the methods that edit the bench.
@@ -60,7 +61,7 @@ fn main() {
   options = cli.read<Options>("jury")
   owner_tokens = config.tokens_from_env("OWNER_TOKENS")
   folder: Path = options.data?.path() else "data"
-  with saved_state.Store = database.open_in(folder, saved_state.Options {}) {
+  with saved_state.Store = database.open_in(folder, saved_state.Options {}), Places = Roster.new() {
     database.upkeep().run(() => run_listener(options.listen, owner_tokens))
   }
 }

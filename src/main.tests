@@ -601,23 +601,68 @@ test "whatever broken boards do with their connections, the others get in and st
   })
 }
 
-test "a full server is busy until a board has been idle for five seconds, and never drops its owner" {
+test "a board's fifth connection closes its oldest, and those that have ended don't count" {
+  with_three_boards(() => {
+    for _ in 0..5 {
+      expect send("brief", "BOARD {key_of("ada")}") == "OK"
+      close("brief")
+      wait(1s)
+    }
+
+    for number in 2..=4 { expect send("ada {number}", "BOARD {key_of("ada")}") == "OK" }
+    expect send("ada", "NEXT") == "TEST 1 bo"
+    expect write_bytes("ada", each("", "REPORT 1 FA"), 1ms).bytes() == ""
+
+    expect send("ada 5", "BOARD {key_of("ada")}") == "OK"
+    expect not is_open("ada") and is_open("bo")
+    for number in 2..=5 { expect send("ada {number}", "REPORT 1 PASS") == "OK" }
+    expect send("owner", "VERDICTS") == "OK 1\nada passed bo"
+  })
+}
+
+test "a board that takes a seat displaces the connections that the last one left" {
+  with_three_boards(() => {
+    for number in 2..=4 { expect send("bo {number}", "BOARD {key_of("bo")}") == "OK" }
+    expect send("owner", "REMOVE bo") == "OK"
+    add_board("di")
+    expect not is_open("bo")
+    expect send("di", "NEXT") == "TEST 1 ada"
+  })
+}
+
+test "a displaced connection confirms what it was saving, and runs nothing more" {
+  with_three_boards(() => {
+    expect send("ada", "NEXT") == "TEST 1 bo"
+    since = checkpoint()
+    set_disk_fault(:slow(2s))
+    expect write_bytes("ada", "REPORT 1 FAIL\nREPORT 1 PASS\n", 200ms).bytes() == ""
+    for number in 2..=5 { expect send("ada {number}", "BOARD {key_of("ada")}") == "OK" }
+
+    reply = write_bytes("ada", "", 10s)
+    expect reply.bytes() == "OK\n" and reply.is_closed()
+    expect not since.was_logged("can't save a change")
+    expect send("owner", "VERDICTS") == "OK 1\nada failed bo"
+  })
+}
+
+test "a full server is busy until a stranger has had five seconds, and drops nobody who signed in" {
   with_server(() => {
-    expect send("owner", "ADD ada {key_of("ada")}") == "OK"
-    owners = List.filled_by(254, number => "owner {number}")
+    owners = List.filled_by(253, number => "owner {number}")
     for name in owners { sign_in_owner(name) }
-    expect send("ada", "BOARD {key_of("ada")}") == "OK"
+    add_board("ada")
+    wait(6s)
+    expect is_open("stranger")
 
     wait(4s)
     reply = write_bytes("turned away", "OWNER {owner_token}\nREMOVE ada\n", 500ms)
     expect reply.bytes() == "ERR busy\n"
     expect reply.is_closed()
-    expect is_open("ada")
+    expect is_open("stranger")
 
     wait(2s)
     expect send("newcomer", "BOARD {key_of("ada")}") == "OK"
-    expect not is_open("ada")
-    expect is_open("owner") and owners.all(name => is_open(name))
+    expect write_bytes("stranger", "", 1s).is_closed()
+    expect is_open("ada") and is_open("owner") and owners.all(name => is_open(name))
   })
 }
 

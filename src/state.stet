@@ -6,6 +6,7 @@ import server/store
 import ./bench { Bench }
 import ./board_keys { KeyHash }
 import ./rejection { Rejection }
+import ./seats { Seat }
 
 pub type State { bench: Bench = Bench.new() }
 
@@ -32,4 +33,4 @@ pub fn query<T: Copy + Owned>(ask: pure fn(Bench) -> T fails Rejection uses noth
   cores.compute(() => ask(saved.bench)) else fail Rejection.busy
 }
 
-pub fn knows_key(key: KeyHash) -> Bool { database.state().bench.seat_with_key(key) is not none }
+pub fn seat_with_key(key: KeyHash) -> Seat? { database.state().bench.seat_with_key(key) }

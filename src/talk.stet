@@ -8,21 +8,24 @@ import server/listener
 import ./board
 import ./board_keys { KeyHash }
 import ./owner
+import ./places
 import ./rejection { Rejection }
+import ./seats { Seat }
 import ./state
 
 const max_line_size = 256
 
 pub const options: listener.Options = listener.Options {
   max_connections: 256,
-  evict_when_full: :any_idle,  // so that a board that leaks connections can't shut the others out
   idle_timeout: 10m,
   request_read_timeout: 30s,
+  close_wait: 250ms,  // A client that goes on sending keeps its slot for four times this long.
+  queues_new_callers: false,  // Or a board that keeps the core busy would hold up every sign-in.
   shutdown_timeout: 4s,
   limits: tasks.Limits { cpu: :per_slice(10s), memory: 16 << 20 },
 }
 
-type Caller = owner | board(KeyHash)
+type Caller = owner | board(key: KeyHash, seat: Seat)
 
 pub fn handle_connection(edit connection: listener.Connection, owner_tokens: config.Tokens) {
   serve(edit connection, owner_tokens) catch e {
@@ -37,18 +40,28 @@ pub fn handle_connection(edit connection: listener.Connection, owner_tokens: con
   }
 }
 
-// Answers requests until one fails in a way that ends the connection.
 fn serve(edit connection: listener.Connection, owner_tokens: config.Tokens) {
   greeting = read_request(edit connection)
   caller = sign_in(connection.socket, greeting.words().list(), owner_tokens)
-  if caller is :owner { connection.evict_when_full = :never }
-  connection.send("OK\n")
+  connection.evict_when_full = :never  // Only a caller that hasn't signed in gives way to others.
+  match caller {
+    :owner => answer_requests(edit connection, caller)
+    :board(_, seat) => places.hold(seat, () => answer_requests(edit connection, caller))
+  }
+}
 
+// Answers requests until one fails in a way that ends the connection.
+fn answer_requests(edit connection: listener.Connection, caller: Caller) {
+  connection.send("OK\n")
   loop {
     request = read_request(edit connection)
-    reply = respond(caller, request.words().list()) catch Rejection(reason) {
-      if reason.ends_connection() { fail reason }
-      "ERR {reason.name}"
+    reply = respond(caller, request.words().list()) catch e {
+      match e {
+        Rejection(reason) if not reason.ends_connection() => "ERR {reason.name}"
+        // A displaced connection or a shutdown is no fault of the disk's.
+        error.Error(_) if tasks.is_canceled() => return
+        else => fail e
+      }
     }
 
     connection.send("{reply}\n")
@@ -61,7 +74,7 @@ fn read_request(edit connection: listener.Connection) -> Text {
 }
 
 fn sign_in(socket: net.Conn, words: [Str], owner_tokens: config.Tokens) -> Caller {
-  claim if succeeds and result is :board(hash) {
+  claim if succeeds and result is :board(hash, _) {
     words is ["BOARD", key] and board_keys.hash_of(key) == hash
   }
 
@@ -76,8 +89,7 @@ fn sign_in(socket: net.Conn, words: [Str], owner_tokens: config.Tokens) -> Calle
     }
     ["BOARD", key] => {
       hash = board_keys.hash_of(key) else fail Rejection.denied
-      if not state.knows_key(hash) { fail Rejection.denied }
-      :board(hash)
+      :board(hash, state.seat_with_key(hash) else fail Rejection.denied)
     }
     else => fail Rejection.denied
   }
@@ -86,7 +98,7 @@ fn sign_in(socket: net.Conn, words: [Str], owner_tokens: config.Tokens) -> Calle
 fn respond(caller: Caller, words: [Str]) -> Text {
   match caller {
     :owner => owner.respond(words)
-    :board(key) => board.respond(key, words)
+    :board(key, _) => board.respond(key, words)
   }
 }
 

@@ -82,6 +82,24 @@ fn try_a_full_bench(port: net.Port) {
   if owner.listing("VERDICTS").any(line => line.contains(name_of(31))) { panic("a verdict stayed") }
 }
 
+// A connection that the server has ended keeps its slot for a while if its client goes on sending,
+// which a scene's clients never do.
+fn try_a_board_that_ignores_goodbyes(port: net.Port, key: Str) {
+  tasks.cancel_when(
+    () => {
+      _ = tasks.sleep(4s)
+      _ = sign_in(port, "OWNER {owner_token}")
+    },
+    () => _ = tasks.map_index(300, _ => ask_without_listening(port, key)),
+  )
+}
+
+fn ask_without_listening(port: net.Port, key: Str) {
+  socket = net.connect("127.0.0.1", port) catch _ { return }  // The test may be over.
+  _ = Net.write(socket, "BOARD {key}\n")
+  while tasks.sleep(10ms) is :woke { _ = Net.write(socket, "NEXT\n") }
+}
+
 fn main() {
   program = Env.get("PROGRAM") else panic("PROGRAM isn't set")
   port = settings.port("PORT") else panic("PORT isn't set")
@@ -92,6 +110,8 @@ fn main() {
   if Exec.stream(server, :output)?.next() is none { panic("the server didn't start") }
 
   try_a_full_bench(port)
+  try_a_board_that_ignores_goodbyes(port, key_of(3))
+  try_a_board_that_ignores_goodbyes(port, "a-key-that-no-board-has")
 
   // On Windows, :term is a kill.
   stopped = exec.stop(server, :term, 10s)

@@ -1,0 +1,40 @@
+// Keeps each board to a few of the server's connections, so that a broken one can't crowd out its
+// neighbors or its owner. The oldest gives way, since a board that restarts leaves its connection
+// open and needs a new one.
+must only panic explicitly
+
+import tasks
+import ./seats { Seat }
+
+// A full bench then takes half of the server's connections.
+const max_per_seat = 4
+
+pub shared port Places = Roster { admit, release, has }
+
+// Each connection is known by the key that wakes it when it's displaced. The oldest comes first.
+pub type Roster { by_seat: Map<Seat, List<tasks.Notify>> = Map() }
+
+pub fn Roster.new() -> Roster { Roster {} }
+
+fn Roster.admit(edit self, seat: Seat, newcomer: tasks.Notify) {
+  edit held = @by_seat.get_or_insert(seat, [])
+  if held.size == max_per_seat { held.remove(0).wake_all() }
+  held.push(newcomer)
+}
+
+fn Roster.release(edit self, seat: Seat, leaver: tasks.Notify) {
+  if edit @by_seat.get(seat) is some(held) { held.retain(each => each != leaver) }
+}
+
+fn Roster.has(self, seat: Seat, key: tasks.Notify) -> Bool {
+  @by_seat.get(seat) is some(held) and held.has(key)
+}
+
+unique type Place { seat: Seat, key: tasks.Notify } cleanup Places.release(seat, key)
+
+// Runs `work` in one of the seat's places, and cancels it if a newer connection takes that place.
+pub fn hold<E>(seat: Seat, work: fn() fails E) fails E {
+  place = Place { seat, key: tasks.Notify.new() }
+  Places.admit(seat, place.key)
+  tasks.cancel_when(work, () => _ = place.key.wait_until(() => not Places.has(seat, place.key)))
+}
