@@ -107,6 +107,7 @@ These hold for any bench and any verdicts.
 - The owner's commands run only on a connection whose token was accepted, and a board's only under
   the key that its connection gave. No other code calls the methods that edit the bench.
 - A change is confirmed only after the store has said that it's saved.
+- A board that signs in always gets one of its four places for connections, and never another's.
 
 The proofs take the library's word for the store and for checking a token, and treat two keys as the
 same if their SHA-256 hashes are. They say nothing of a request that panics, or runs out of time or
@@ -120,7 +121,7 @@ memory.
 - That confirmed changes survive. Each command that saves is tried with a crash, a power cut and a
   bad disk at each write.
 - Boards that call at once, a full server, and connections that are silent or slow.
-- That a board keeps at most four connections, and can't crowd out the others.
+- That a connection which loses its place is closed, so that a board can't crowd out the others.
 - That keys and the token stay out of replies, the log and the disk.
 
 Random sessions of every command, with crashes between them, are compared with a model that tries

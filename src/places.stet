@@ -13,10 +13,17 @@ pub shared port Places = Roster { admit, release, has }
 
 // Each connection is known by the key that wakes it when it's displaced. The oldest comes first.
 pub type Roster { by_seat: Map<Seat, List<tasks.Notify>> = Map() }
+  claim every _, held in @by_seat { held.size <= 4 }
 
 pub fn Roster.new() -> Roster { Roster {} }
 
 fn Roster.admit(edit self, seat: Seat, newcomer: tasks.Notify) {
+  // The newcomer always gets a place, and never one of another board's.
+  claim @has(seat, newcomer)
+  claim every other: Seat {
+    other == seat or @by_seat.get(other) == (old @by_seat).get(other)
+  }
+
   edit held = @by_seat.get_or_insert(seat, [])
   if held.size == max_per_seat { held.remove(0).wake_all() }
   held.push(newcomer)
