@@ -14,6 +14,10 @@ pub fn respond(key: KeyHash, words: [Str]) -> Text {
     state.change returned _ and any carry_out(_, _, _) returned reply { reply == result }
   }
 
+  // No request is skipped or run twice, and none is refused once it has run.
+  claim state.change.calls.size == 1
+  claim if state.change returned _ { succeeds }
+
   state.change(bench => carry_out(edit bench, key, words))
 }
 

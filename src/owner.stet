@@ -11,12 +11,17 @@ pub fn respond(words: [Str]) -> Text {
   claim before make_change(_, used_words) { used_words == words }
   claim before answer(_, used_words) { used_words == words }
   claim if succeeds and asks_for_change(words) {
-    state.change returned _ and make_change returned _
+    state.change returned _ and make_change returned _ and result == "OK"
   }
 
   claim if succeeds and not asks_for_change(words) {
-    state.change never called and any answer(_, _) returned reply { reply == result }
+    any answer(_, _) returned reply { reply == result }
   }
+
+  // No command is skipped or run twice, and none is refused once it has run.
+  claim state.change.calls.size == if asks_for_change(words) { 1 } else { 0 }
+  claim if words is ["STATUS" | "EXPLAIN" | "SUGGEST" | "VERDICTS", ..] { state.query called }
+  claim if state.change returned _ or state.query returned _ { succeeds }
 
   match words {
     ["ADD" | "REPLACE" | "REMOVE" | "LIMIT", ..] => {
