@@ -4,11 +4,17 @@
 - **May a board break while it's being diagnosed, or be broken only some of the time?** The spec
   says that healthy boards tell the truth, so we take a board to be healthy or faulty for as long as
   it's on the bench, and a healthy tester to notice every fault. If a board breaks after it has
-  passed a test, its old verdicts can frame a healthy one. Replacing it puts that right.
+  passed a test, it may stay cleared while a healthy one is condemned, with no warning. Replacing it
+  puts that right, but no test is repeated, so the owner may not find out. The alternative is a
+  command that discards every verdict and starts a new round.
 - **Does "may say anything" include posing as another board, or as the owner?** We assume so. Each
   board signs in with a key of its own, and the owner with a token.
 - **Who sets the fault limit?** The owner does, at any time. It starts at 3.
 - **How many connections does a board need at once?** We assume that four are plenty.
+- **Might a broken board open hundreds of connections a second, and keep sending on them all?** We
+  assume not. A closed connection keeps its slot for up to a second while its client goes on sending,
+  so such a flood would keep out anyone who wasn't connected already. A limit for each address might
+  stop that, but would also limit boards that share a gateway.
 
 ## Rules that must always hold
 An *explanation* is a set of boards, no larger than the fault limit, such that every board outside

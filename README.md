@@ -10,7 +10,8 @@ It takes more than twice as many boards as the limit to be sure of settling them
 cope with five faults.
 
 ## Running it
-Build it with `stet build`, make up a token for yourself, and start it:
+Build it with `stet build`, make up a token for yourself (one word, of 16 to 250 bytes), and start
+it:
 
     export TOKEN=$(openssl rand -hex 16)
     OWNER_TOKENS=me:$TOKEN tmp/main --listen 127.0.0.1:7070 --data data &
@@ -127,7 +128,7 @@ memory.
 Random sessions of every command, with crashes between them, are compared with a model that tries
 every set of boards. test/run.stet runs a full bench through the built server. Two causes of
 `ERR busy` are neither proved nor tested: too many wrong tokens from a public address, and a
-question that's canceled midway.
+question that a shutdown cuts short.
 
 ## The code
 - **seats**, **evidence**, **diagnosis** and **planning** go from sets of boards to explanations, a
