@@ -375,6 +375,7 @@ test "whatever fails, a replacement happens whole or not at all, and a confirmed
     expect send("ada", "REPORT 1 FAIL") == "OK"
     reply = simulate(() => send("owner", "REPLACE bo {key_of("new-bo")}"))
 
+    wait(1m)  // A slow save can outlive its connection, and mustn't land between the two reads.
     sign_in_owner("after")
     found = (send("after", "VERDICTS"), send("new-bo", "BOARD {key_of("new-bo")}"))
     was_saved = found.0 == "OK 0" and found.1 == "OK"
