@@ -1,20 +1,7 @@
 # Notes
 
 ## Open questions about the spec
-- **May a board break while it's being diagnosed, or be broken only some of the time?** The spec
-  says that healthy boards tell the truth, so we take a board to be healthy or faulty for as long as
-  it's on the bench, and a healthy tester to notice every fault. If a board breaks after it has
-  passed a test, it may stay cleared while a healthy one is condemned, with no warning. Replacing it
-  puts that right, but no test is repeated, so the owner may not find out. The alternative is a
-  command that discards every verdict and starts a new round.
-- **Does "may say anything" include posing as another board, or as the owner?** We assume so. Each
-  board signs in with a key of its own, and the owner with a token.
-- **Who sets the fault limit?** The owner does, at any time. It starts at 3.
-- **How many connections does a board need at once?** We assume that four are plenty.
-- **Might a broken board open hundreds of connections a second, and keep sending on them all?** We
-  assume not. A closed connection keeps its slot for up to a second while its client goes on sending,
-  so such a flood would keep out anyone who wasn't connected already. A limit for each address might
-  stop that, but would also limit boards that share a gateway.
+None.
 
 ## Rules that must always hold
 An *explanation* is a set of boards, no larger than the fault limit, such that every board outside
@@ -34,12 +21,24 @@ it has told the truth.
 7. Whatever the server has confirmed survives a crash or a power cut.
 8. No board holds more than four connections, and nobody who has signed in loses a connection because
    of another board.
+9. Nothing that was handed out or reported before a confirmed `RETEST` ever counts after it, even
+   after a crash.
+10. Only the owner can start a new round, and it changes no board, key or limit.
+11. Every token that the server starts with can be used to sign in.
 
 ## Other rules
+The owner has decided these:
+- A board is healthy or faulty for a whole round: until it's replaced, or until `RETEST`.
+- Boards have keys and the owner a token. The owner sets the limit, which starts at 3.
+- Four connections for a board are enough.
+- There's no limit for each address.
+
+The rest are ours:
+- A healthy tester is taken to notice every fault.
 - A board that reports both a pass and a failure for one test has both verdicts kept, so it's faulty
   in every explanation.
-- A test that has a verdict isn't handed out again until one of its boards is replaced or removed.
-  No board tests itself, and a condemned board is given no tests.
+- A test that has a verdict isn't handed out again until one of its boards is replaced or removed,
+  or until `RETEST`. No board tests itself, and a condemned board is given no tests.
 - A ticket doesn't expire. A board may hold several, and a test that's handed out twice keeps its
   ticket. Several boards may be sent to test the same neighbor at once.
 - Among equally good tests, the tester that's healthy in more explanations goes first, then the
