@@ -1,9 +1,10 @@
 // These tests run the real main on a simulated network, disk and clock.
 import random
+import shlex
 import tasks
 import server/scenarios {
-  checkpoint, close, count_files_containing, kill, power_loss, send_sigterm, set_disk_fault, start,
-  wait, write_bytes,
+  checkpoint, close, count_files_containing, kill, main_host, power_loss, send_sigterm,
+  set_disk_fault, start, start_command, wait, write_bytes,
 }
 import ./model { Model }
 
@@ -726,6 +727,46 @@ test "a shutdown doesn't wait for an idle client" {
     expect since.exit_codes() == [0]
     expect checkpoint().at - since.at < 1000
   })
+}
+
+// ## The owner's tokens
+
+// Returns whether the server starts with this OWNER_TOKENS. If it does, each of these tokens has to
+// sign in. If not, it has to say why, and do nothing else.
+fn starts_with_setting(setting: Str, tokens: [Text]) -> Bool {
+  server = start_command("OWNER_TOKENS={shlex.quote(setting)} --listen 127.0.0.1:8090 --data new")
+  code = server.wait_for_exit(1s)
+  has_folder = main_host().edit_disk(disk => disk.folders.has("new"))
+  if code is none {
+    expect server.stdout().contains("listening") and has_folder
+    for at, token in tokens {
+      expect send("LF {at}", "OWNER {token}") == "OK"
+      expect send("CR LF {at}", "OWNER {token}\r") == "OK"
+    }
+  } else {
+    expect code == 2 and server.stdout() == "" and not has_folder
+    message = server.stderr()
+    expect message.contains("OWNER_TOKENS") and message.contains("one word, of 16 to 250 bytes")
+    for token in tokens { expect not message.contains(token) }
+  }
+
+  code is none
+}
+
+test "the server doesn't start unless each token is one word, of 16 to 250 bytes" {
+  token = each("correct horse battery staple", "x".repeat(251), "x".repeat(15))
+  scenarios.run(main, autostart: false, () => {
+    if each(true, false) {
+      expect not starts_with_setting("me:{token}", [token])
+    } else {
+      expect not starts_with_setting("me:{owner_token},you:{token}", [owner_token, token])
+    }
+  })
+}
+
+test "the shortest token and the longest both sign in" {
+  token = "x".repeat(each(16, 250))
+  scenarios.run(main, autostart: false, () => { expect starts_with_setting("me:{token}", [token]) })
 }
 
 // ## Random sessions
