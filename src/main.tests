@@ -1,4 +1,5 @@
 // These tests run the real main on a simulated network, disk and clock.
+import json
 import random
 import shlex
 import tasks
@@ -767,6 +768,30 @@ test "the server doesn't start unless each token is one word, of 16 to 250 bytes
 test "the shortest token and the longest both sign in" {
   token = "x".repeat(each(16, 250))
   scenarios.run(main, autostart: false, () => { expect starts_with_setting("me:{token}", [token]) })
+}
+
+// Draws a token of about the least or the greatest size. Most have something in them that's special
+// to the setting or to a request.
+fn draw_token(edit rng: random.Rng, filler: Str) -> Text {
+  oddities = "z \t\r\n:,\"\\\{\}/é\u{a0}".char_list()
+  oddity = "{oddities[rng.below(oddities.size)]}"
+  room = [15, 16, 17, 249, 250, 251][rng.below(6)] - oddity.size
+  at = [0, 1, room / 2, room][rng.below(4)]
+  "{filler.repeat(at)}{oddity}{filler.repeat(room - at)}"
+}
+
+test "however the tokens are written, they all sign in, or the server says why not" (seed: u64) {
+  var rng = random.new(seed)
+  tokens = ["x", "y"][..1 + rng.below(2)].map(filler => draw_token(edit rng, filler))
+  are_allowed = tokens.all(token => 16 <= token.size <= 250 and token.words().list() == [token])
+  fit_in_pairs = tokens.all(token => not token.bytes.any(c => c is ':' | ',' | '"'))
+  (setting, should_start) = each(
+    (json.encode(Map.of(tokens, token => (token, "me"))), are_allowed),
+    (tokens.map(token => "me:{token}").join(","), are_allowed and fit_in_pairs),
+  )
+  scenarios.run(main, autostart: false, () => {
+    expect starts_with_setting(setting, tokens) == should_start
+  })
 }
 
 // ## Random sessions
