@@ -1,7 +1,8 @@
 # Notes
 
 ## Open questions about the spec
-None.
+- **In `OWNER_TOKENS=me:a:b`, is the token `a:b` or `b`?** A wrong guess would lock the owner out, so
+  the server refuses a pair with a second colon, and points to the JSON form.
 
 ## Rules that must always hold
 An *explanation* is a set of boards, no larger than the fault limit, such that every board outside
@@ -49,6 +50,7 @@ The rest are ours:
   board is shut out at its next request, valid or not, even on a connection that it had open.
 - A request that's cut off isn't run. Nor is one that takes over 30 seconds to arrive, and its
   connection is closed.
+- The server doesn't start if a token has a control character, or is given twice.
 - No reply, log line or saved file has a board's key or the owner's token.
 - A connection that's silent for ten minutes is closed. There's room for 256, and when they're all
   taken, a newcomer displaces one that hasn't signed in after five seconds, or sooner in a flood.

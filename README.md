@@ -16,6 +16,10 @@ it:
     export TOKEN=$(openssl rand -hex 16)
     OWNER_TOKENS=me:$TOKEN tmp/main --listen 127.0.0.1:7070 --data data &
 
+For several tokens, put commas between the pairs. If a name or a token has a colon, a comma or a
+double quote, write the setting as JSON: `{"token":"name"}`. If any token breaks these rules, the
+server says so and exits with code 2, before it listens or touches its data.
+
 For real boards, listen on the bench network's address. Nothing is encrypted, so use a network that
 you trust. Once it prints `listening`, this plays three boards from bash:
 

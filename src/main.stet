@@ -13,6 +13,7 @@ import server/saved_state
 import ./bench { Bench }
 import ./board
 import ./owner
+import ./owner_tokens
 import ./places { Places, Roster }
 import ./state { database }
 import ./talk
@@ -42,13 +43,13 @@ data Options is cli.Cli {
   data: cli.File?,      // the folder that holds the bench (data by default)
 }
 
-fn run_listener(address: net.Address, owner_tokens: config.Tokens) {
+fn run_listener(address: net.Address, tokens: config.Tokens) {
   has_listened = listener.serve(
     address.host,
     address.port,
     talk.options,
     port => Console.line("listening on {address.line_with_port(port)}"),
-    connection => talk.handle_connection(edit connection, owner_tokens),
+    connection => talk.handle_connection(edit connection, tokens),
     talk.send_goodbye,
   )
   if not has_listened { tasks.quit(1) }
@@ -59,9 +60,9 @@ fn run_listener(address: net.Address, owner_tokens: config.Tokens) {
 fn main() {
   system.private_file_modes()  // so that this machine's other users can't read what it saves
   options = cli.read<Options>("jury")
-  owner_tokens = config.tokens_from_env("OWNER_TOKENS")
+  tokens = owner_tokens.from_env()
   folder: Path = options.data?.path() else "data"
   with saved_state.Store = database.open_in(folder, saved_state.Options {}), Places = Roster.new() {
-    database.upkeep().run(() => run_listener(options.listen, owner_tokens))
+    database.upkeep().run(() => run_listener(options.listen, tokens))
   }
 }
