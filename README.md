@@ -42,7 +42,8 @@ The status is then:
 ## The protocol
 A request is one line of words, of up to 256 bytes. A connection's first line is `BOARD key` or
 `OWNER token`, which gets `OK`. A listing is `OK n` followed by n lines. A board may have four
-connections at once. A fifth closes its oldest, so it can always come back after a restart.
+connections at once. A fifth closes its oldest, so it can always come back after a restart. There's
+no limit for each address, so a flood of hundreds of new connections a second can keep newcomers out.
 
 | A board sends | The reply |
 |-|-|
@@ -55,6 +56,7 @@ connections at once. A fifth closes its oldest, so it can always come back after
 | `REPLACE name key` | Discards every verdict and ticket by or about the board, and gives it this key |
 | `REMOVE name` | Discards the same, and takes the board off the bench |
 | `LIMIT n` | Sets the fault limit, from 0 to 5. It starts at 3 |
+| `RETEST` | Starts a new round, by discarding every verdict and ticket. The boards, their keys, the limit and open connections stay |
 | `STATUS` | Lists the limit, the number of explanations, and the boards that are cleared, condemned and uncertain |
 | `EXPLAIN`, `EXPLAIN skip` | Lists up to 100 explanations, the smallest first, each as `faulty` and its boards' names |
 | `SUGGEST` | Names the best test of all, as `OK tester subject n`, where n explanations are ruled out whatever it finds. Or `NONE` |
@@ -63,8 +65,15 @@ connections at once. A fifth closes its oldest, so it can always come back after
 Send `ADD` or `REPLACE` **after** the new board is wired in and running. Otherwise its neighbors may
 test the old board or an empty socket, and hold that against the new one.
 
+**A diagnosis holds only if no board broke or was fixed between its tests.** The server can't always
+notice when one did: a board that breaks after passing may stay cleared, and a healthy one may be
+condemned in its place. No test is repeated within a round. So send `RETEST` whenever a board may
+have broken or been fixed since the round began, as when a cleared board misbehaves, and before you
+rely on an old diagnosis. The boards then test afresh under new ticket numbers, and a report on an
+earlier ticket gets `ERR stale`. If you know which board changed, `REPLACE` is enough.
+
 When no explanation fits, `STATUS`, `EXPLAIN` and `SUGGEST` reply `UNEXPLAINED limit`. Either more
-boards are broken than the limit, so raise it, or one broke midway, so replace the suspects.
+boards are broken than the limit, so raise it, or one broke midway, so send `RETEST`.
 
 Tests that narrow things down come first. After them (when `SUGGEST`'s n is 0), the boards go on to
 check one another, which is how a fault beyond the limit comes to light.
@@ -106,6 +115,8 @@ These hold for any bench and any verdicts.
 - A well-formed `REPLACE` or `REMOVE` is accepted exactly when the board exists and no other has the
   new key. It discards exactly the verdicts and tickets by or about that board, and leaves the other
   boards and the limit alone. A discarded ticket never comes back.
+- `RETEST` with no argument is always accepted. It leaves no verdict or ticket, and leaves the boards,
+  their keys and the limit alone. No earlier ticket's number is used again.
 - A rejected command changes nothing, and nor do the owner's questions.
 
 **The server**
@@ -127,6 +138,7 @@ memory.
   bad disk at each write.
 - Boards that call at once, a full server, and connections that are silent or slow.
 - That a connection which loses its place is closed, so that a board can't crowd out the others.
+- That the server starts only with tokens that can sign in.
 - That keys and the token stay out of replies, the log and the disk.
 
 Random sessions of every command, with crashes between them, are compared with a model that tries

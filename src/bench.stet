@@ -48,8 +48,10 @@ pub type Bench {
     }
   }
 
-  // Verdicts are never taken back, unless one of their boards goes.
-  claim every method except [replace, remove, forget] { (old @verdicts).is_prefix_of(@verdicts) }
+  // Verdicts are never taken back, unless one of their boards goes or a new round starts.
+  claim every method except [replace, remove, forget, start_round] {
+    (old @verdicts).is_prefix_of(@verdicts)
+  }
 
 pub Bench is Bytes
 
@@ -140,6 +142,14 @@ pub fn Bench.remove(edit self, name: Name) {
 fn Bench.forget(edit self, seat: Seat) {
   @verdicts.retain(verdict => not verdict.test.involves(seat))
   @assignments.retain((_, test) => not test.involves(seat))
+}
+
+// Tickets go on from the last number, so that a late report can't count in the new round.
+pub fn Bench.start_round(edit self) {
+  claim @has_started_round(old self)
+
+  @verdicts = []
+  @assignments = Map()
 }
 
 // Returns the ticket for a test. A test that was handed out before keeps its ticket, so a board

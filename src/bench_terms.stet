@@ -42,6 +42,14 @@ pub spec fn Bench.has_swapped(self, before: Bench, name: Str, successor: Board?)
   }
 }
 
+// Whether the only change is that every verdict and ticket is gone. Their numbers stay used.
+pub spec fn Bench.has_started_round(self, before: Bench) -> Bool {
+  @has_same_setup(before)
+    and @verdicts.is_empty()
+    and @assignments.is_empty()
+    and @tickets_issued == before.tickets_issued
+}
+
 // Whether the only change is that this ticket stands for this test. If the test already had a
 // ticket, there's no change at all.
 pub spec fn Bench.has_assigned(self, before: Bench, ticket: Ticket, test: Test) -> Bool {

@@ -227,11 +227,15 @@ test "when no explanation fits, the server says so until the limit is raised" {
 
 // Has a board run tests until it's told to wait. A faulty one says the opposite of the truth.
 fn work(name: Str, faulty: [Str]) {
+  run_tests(name, subject => faulty.has(name) == faulty.has(subject))
+}
+
+fn run_tests(name: Str, passes: fn(Str) -> Bool) {
   loop {
     reply = send(name, "NEXT")
     if reply == "WAIT" { return }
     ["TEST", ticket, subject] = reply.words().list() else panic("the reply was {reply}")
-    outcome = if faulty.has(name) == faulty.has(subject) { "PASS" } else { "FAIL" }
+    outcome = if passes(subject) { "PASS" } else { "FAIL" }
     expect send(name, "REPORT {ticket} {outcome}") == "OK"
   }
 }
@@ -730,6 +734,120 @@ test "a shutdown doesn't wait for an idle client" {
   })
 }
 
+// ## New rounds
+
+test "a new round discards every verdict and ticket, and keeps the rest" {
+  with_three_boards(() => {
+    expect send("ada", "NEXT") == "TEST 1 bo"
+    expect send("ada", "REPORT 1 FAIL") == "OK"
+    expect send("cy", "NEXT") == "TEST 2 ada"
+    expect send("cy", "REPORT 2 PASS") == "OK"
+    expect standings() == "cleared ada cy/condemned bo/uncertain"
+
+    expect send("owner", "RETEST") == "OK"
+    expect send("owner", "VERDICTS") == "OK 0"
+    expect send("owner", "STATUS")
+      == "OK 5\nlimit 1\nexplanations 4\ncleared\ncondemned\nuncertain ada bo cy"
+
+    expect send("ada", "NEXT") == "TEST 3 bo"
+    expect send("ada", "REPORT 1 FAIL") == "ERR stale"
+    expect send("ada", "REPORT 3 PASS") == "OK"
+    expect send("owner", "VERDICTS") == "OK 1\nada passed bo"
+    expect send("owner", "STATUS")
+      == "OK 5\nlimit 1\nexplanations 3\ncleared bo\ncondemned\nuncertain ada cy"
+  })
+}
+
+test "a test that began before a new round doesn't count, even after a crash" {
+  with_three_boards(() => {
+    expect send("ada", "NEXT") == "TEST 1 bo"
+    expect send("owner", "RETEST") == "OK"
+
+    kill()
+    start([])
+    expect send("ada again", "BOARD {key_of("ada")}") == "OK"
+    expect send("ada again", "REPORT 1 PASS") == "ERR stale"
+    expect send("ada again", "NEXT") == "TEST 2 bo"
+  })
+}
+
+test "only the owner's plain RETEST starts a new round, even while no explanation fits" {
+  with_three_boards(() => {
+    expect send("ada", "NEXT") == "TEST 1 bo"
+    expect send("ada", "REPORT 1 FAIL") == "OK"
+    expect send("owner", "LIMIT 0") == "OK"
+    expect send("owner", "STATUS") == "UNEXPLAINED 0"
+
+    expect send("owner", "RETEST bo") == "ERR bad" and is_open("owner")
+    reply = write_bytes("bo", "RETEST\n", 1s)
+    expect reply.bytes() == "ERR unknown\n" and reply.is_closed()
+    expect send("stranger", "RETEST") == "ERR denied"
+    expect send("owner", "STATUS") == "UNEXPLAINED 0"
+
+    expect send("owner", "RETEST") == "OK"
+    expect send("owner", "STATUS")
+      == "OK 5\nlimit 0\nexplanations 1\ncleared ada bo cy\ncondemned\nuncertain"
+  })
+}
+
+test "a new round finds the board that broke after a dozen had passed every test" {
+  with_server(() => {
+    for _ in 0..2 { expect send("owner", "RETEST") == "OK" }
+    names = List.filled_by(12, number => "b{number.zero_pad(2)}")
+    for name in names { add_board(name) }
+    for name in names { work(name, []) }
+    expect send("owner", "VERDICTS").starts_with("OK 132\n")
+
+    expect send("owner", "RETEST") == "OK"
+    expect send("b00", "NEXT") == "TEST 133 b01"
+    for name in names { run_tests(name, subject => subject != "b03") }
+    others = names.filter(name => name != "b03").join(" ")
+    expect send("owner", "STATUS")
+      == "OK 5\nlimit 3\nexplanations 1\ncleared {others}\ncondemned b03\nuncertain"
+  })
+}
+
+test "reports that race with a new round leave no verdict" {
+  with_three_boards(() => {
+    expect send("ada", "NEXT") == "TEST 1 bo"
+    expect send("cy", "NEXT") == "TEST 2 ada"
+    (from_ada, from_cy, retested) = simulate(
+      only: [],
+      () => tasks.all(
+        () => send("ada", "REPORT 1 FAIL"),
+        () => send("cy", "REPORT 2 PASS"),
+        () => send("owner", "RETEST"),
+      ),
+    )
+    for reported in [from_ada, from_cy] { expect reported is "OK" | "ERR stale" }
+    expect retested == "OK"
+    expect send("owner", "VERDICTS") == "OK 0"
+  })
+}
+
+test "whatever fails, a new round starts whole or not at all, and a confirmed one is kept" {
+  with_three_boards(() => {
+    expect send("ada", "NEXT") == "TEST 1 bo"
+    expect send("ada", "REPORT 1 FAIL") == "OK"
+    is_repeated = each(false, true)
+    reply = simulate(() => send("owner", "RETEST"))
+    if is_repeated {
+      sign_in_owner("again")
+      expect send("again", "RETEST") == "OK"
+    }
+
+    cut_the_power()
+    expect send("ada again", "BOARD {key_of("ada")}") == "OK"
+    found = [
+      send("after", "VERDICTS"),
+      send("ada again", "NEXT"),
+      send("ada again", "REPORT 1 FAIL"),
+    ].join("/")
+    expect found == "OK 0/TEST 2 bo/ERR stale"
+      or (found == "OK 1\nada failed bo/TEST 2 cy/OK" and reply != "OK" and not is_repeated)
+  })
+}
+
 // ## The owner's tokens
 
 // Returns whether the server starts with this OWNER_TOKENS. If it does, each of these tokens has to
@@ -835,7 +953,7 @@ fn Session.crash(edit self) {
 fn Session.take_a_step(edit self) {
   (name, key) = (@pick(session_names), @pick(session_keys))
   outcome = @pick(["PASS", "PASS", "FAIL"])
-  match @rng.below(24) {
+  match @rng.below(25) {
     0..=2 => @ask_as_owner("ADD {name} {key}")
     3..=4 => @ask_as_owner("REPLACE {name} {key}")
     5 => @ask_as_owner("REMOVE {name}")
@@ -848,6 +966,7 @@ fn Session.take_a_step(edit self) {
       ticket = @pick(@model.tickets_seen.map(seen => "{seen}") + ["999"])
       _ = @ask_as_board(key, "REPORT {ticket} {outcome}")
     }
+    14 => @ask_as_owner("RETEST")
     else => {
       reply = @ask_as_board(key, "NEXT")
       if reply.words().list() is ["TEST", ticket, _] {

@@ -35,6 +35,11 @@ pub fn Model.check_owner(edit self, request: Str, reply: Str) {
       expect reply == "OK"
       @limit = number(limit)
     }
+    ["RETEST"] => {
+      expect reply == "OK"
+      @said.clear()
+      @tickets.clear()
+    }
     else => panic("the model doesn't know {request}")
   }
 }

@@ -24,7 +24,7 @@ pub fn respond(words: [Str]) -> Text {
   claim if state.change returned _ or state.query returned _ { succeeds }
 
   match words {
-    ["ADD" | "REPLACE" | "REMOVE" | "LIMIT", ..] => {
+    ["ADD" | "REPLACE" | "REMOVE" | "LIMIT" | "RETEST", ..] => {
       state.change(bench => make_change(edit bench, words))
       "OK"
     }
@@ -35,7 +35,7 @@ pub fn respond(words: [Str]) -> Text {
 }
 
 spec fn asks_for_change(words: [Str]) -> Bool {
-  words is ["ADD" | "REPLACE" | "REMOVE" | "LIMIT", ..]
+  words is ["ADD" | "REPLACE" | "REMOVE" | "LIMIT" | "RETEST", ..]
 }
 
 fn make_change(edit bench: Bench, words: [Str]) {
@@ -52,6 +52,7 @@ fn make_change(edit bench: Bench, words: [Str]) {
       and bench.fault_limit == limit
       and identical(bench.boards, was.boards)
       and bench.has_same_tests(was)
+    ["RETEST"] => succeeds and bench.has_started_round(was)
     else => fails :bad
   }
 
@@ -60,6 +61,7 @@ fn make_change(edit bench: Bench, words: [Str]) {
     ["REPLACE", name, key] => bench.replace(parse_board(name, key))
     ["REMOVE", name] => bench.remove(parse_name(name))
     ["LIMIT", limit] => bench.set_fault_limit(parse_fault_limit(limit))
+    ["RETEST"] => bench.start_round()
     else => fail Rejection.bad
   }
 }
