@@ -86,6 +86,9 @@ A rejected request gets `ERR` and a word, and changes nothing:
 `ERR down` means that the disk failed, and closes the connection too. After that or no reply, the
 request may or may not have taken effect.
 
+At a shutdown, or a board's fifth connection, a request that's under way has a few seconds to finish.
+After that its connection is closed: a change gets no reply, and a question gets `ERR busy`.
+
 ## What's proved
 These hold for any bench and any verdicts.
 
@@ -138,6 +141,7 @@ memory.
   bad disk at each write.
 - Boards that call at once, a full server, and connections that are silent or slow.
 - That a connection which loses its place is closed, so that a board can't crowd out the others.
+- That a canceled change gets no reply, and doesn't blame the disk.
 - That the server starts only with tokens that can sign in.
 - That keys and the token stay out of replies, the log and the disk.
 

@@ -652,6 +652,25 @@ test "a displaced connection confirms what it was saving, and runs nothing more"
   })
 }
 
+// A save that's under way has a few seconds to finish, so this disk is slower than that.
+test "a change that's canceled gets no reply, and the disk isn't blamed" {
+  with_three_boards(() => {
+    expect send("ada", "NEXT") == "TEST 1 bo"
+    since = checkpoint()
+    set_disk_fault(:slow(8s))
+    expect write_bytes("ada", "REPORT 1 FAIL\n", 200ms).bytes() == ""
+    if each(true, false) {
+      send_sigterm()
+    } else {
+      for number in 2..=5 { expect send("ada {number}", "BOARD {key_of("ada")}") == "OK" }
+    }
+
+    reply = write_bytes("ada", "", 20s)
+    expect reply.bytes() == "" and reply.is_closed()
+    expect not since.was_logged("can't save a change")
+  })
+}
+
 test "a full server is busy until a stranger has had five seconds, and drops nobody who signed in" {
   with_server(() => {
     owners = List.filled_by(253, number => "owner {number}")
