@@ -126,6 +126,7 @@ These hold for any bench and any verdicts.
 - The owner's commands run only on a connection whose token was accepted, and a board's only under
   the key that its connection gave. No other code calls the methods that edit the bench.
 - A change is confirmed only after the store has said that it's saved.
+- A well-formed question of the owner's is only ever refused as `busy`.
 - A board that signs in always gets one of its four places for connections, and never another's.
 
 The proofs take the library's word for the store and for checking a token, and treat two keys as the
@@ -146,9 +147,9 @@ memory.
 - That keys and the token stay out of replies, the log and the disk.
 
 Random sessions of every command, with crashes between them, are compared with a model that tries
-every set of boards. test/run.stet runs a full bench through the built server. Two causes of
-`ERR busy` are neither proved nor tested: too many wrong tokens from a public address, and a
-question that a shutdown cuts short.
+every set of boards. test/run.stet runs a full bench through the built server, and then has a
+shutdown cut its questions short. One cause of `ERR busy` is neither proved nor tested: too many
+wrong tokens from a public address.
 
 ## The code
 - **seats**, **evidence**, **diagnosis** and **planning** go from sets of boards to explanations, a
@@ -156,5 +157,5 @@ question that a shutdown cuts short.
 - **bench** has the boards, tickets and verdicts, and **state** saves it. **bench_terms** has the
   terms that claims use to describe a change.
 - **talk** handles a connection, and **places** limits how many a board has. **board** and **owner**
-  carry out the commands, and **reports** words the owner's replies. **main** has the claims about
-  the whole server.
+  carry out the commands, and **reports** words the owner's replies. **owner_tokens** checks the
+  tokens at startup, and **main** has the claims about the whole server.

@@ -23,6 +23,11 @@ pub fn respond(words: [Str]) -> Text {
   claim if words is ["STATUS" | "EXPLAIN" | "SUGGEST" | "VERDICTS", ..] { state.query called }
   claim if state.change returned _ or state.query returned _ { succeeds }
 
+  // Unless a question is malformed, it's only ever refused as busy.
+  claim if fails and words is ["STATUS" | "EXPLAIN" | "SUGGEST" | "VERDICTS", ..] {
+    fails :busy or (fails :bad and answer failed :bad)
+  }
+
   match words {
     ["ADD" | "REPLACE" | "REMOVE" | "LIMIT" | "RETEST", ..] => {
       state.change(bench => make_change(edit bench, words))

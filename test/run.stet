@@ -11,6 +11,7 @@ import server/listener
 const owner_token: Literal = "0123456789abcdef0123456789abcdef"
 const board_count = 32
 const faulty: List<Int> = [3, 10, 17, 24, 31]
+const first_suggestion: Text = "OK {name_of(0)} {name_of(1)} 31931"
 
 // Names are as long as they may be.
 fn name_of(board: Int) -> Text { board.zero_pad(32) }
@@ -28,6 +29,14 @@ fn sign_in(port: net.Port, greeting: Str) -> Client {
 }
 
 fn Client.read_line(edit self) -> Text { @connection.read_line(2_000).utf8_lossy() }
+
+// Returns the lines that arrive before the server closes the connection.
+fn Client.read_to_end(edit self) -> List<Text> {
+  var lines = List<Text>()
+  loop {
+    lines.push(@read_line() catch :closed | :aborted { return lines })
+  }
+}
 
 fn Client.ask(edit self, request: Str) -> Text {
   @connection.send("{request}\n")
@@ -69,7 +78,7 @@ fn try_a_full_bench(port: net.Port) {
   // There are never more explanations than now.
   check(owner.listing("STATUS")[1], "explanations 242825")
   check("{owner.listing("EXPLAIN 242800").size}", "25")
-  check(owner.ask("SUGGEST"), "OK {name_of(0)} {name_of(1)} 31931")
+  check(owner.ask("SUGGEST"), first_suggestion)
 
   _ = tasks.map_index(board_count, board => work(port, board))
   status = owner.listing("STATUS")
@@ -100,6 +109,35 @@ fn ask_without_listening(port: net.Port, key: Str) {
   while tasks.sleep(10ms) is :woke { _ = Net.write(socket, "NEXT\n") }
 }
 
+// Work takes no time in a scene, so only here can a shutdown cut a question short. With no
+// verdicts, these questions need far longer than a shutdown allows.
+fn try_a_shutdown_during_questions(port: net.Port, take server: exec.Child) {
+  var owner = sign_in(port, "OWNER {owner_token}")
+  owner.command("RETEST")
+  check(owner.listing("STATUS")[1], "explanations 242825")
+
+  var askers = tasks.map_index(4, _ => sign_in(port, "OWNER {owner_token}"))
+  for edit asker in askers {
+    asker.connection.send("SUGGEST\n".repeat(500))
+    asker.connection.flush()
+  }
+
+  stopped = exec.stop(server, :term, 10s)
+  if Process.system() is :windows { return }  // There, :term is a kill.
+  if stopped is not :exited(0) { panic("the server didn't stop cleanly") }
+
+  // A connection that's between two questions as time runs out has none to refuse.
+  var refusals = 0
+  for edit asker in askers {
+    replies = asker.read_to_end()
+    at = replies.find_where(reply => reply != first_suggestion) else continue
+    check(replies[at..].join("/"), "ERR busy")
+    refusals += 1
+  }
+
+  if refusals == 0 { panic("no question got ERR busy") }
+}
+
 fn main() {
   program = Env.get("PROGRAM") else panic("PROGRAM isn't set")
   port = settings.port("PORT") else panic("PORT isn't set")
@@ -112,10 +150,5 @@ fn main() {
   try_a_full_bench(port)
   try_a_board_that_ignores_goodbyes(port, key_of(3))
   try_a_board_that_ignores_goodbyes(port, "a-key-that-no-board-has")
-
-  // On Windows, :term is a kill.
-  stopped = exec.stop(server, :term, 10s)
-  if stopped is not :exited(0) and Process.system() is not :windows {
-    panic("the server didn't stop cleanly")
-  }
+  try_a_shutdown_during_questions(port, server)
 }
