@@ -1,8 +1,8 @@
 # Notes
 
 ## Open questions about the spec
-- **In `OWNER_TOKENS=me:a:b`, is the token `a:b` or `b`?** A wrong guess would lock the owner out, so
-  the server refuses a pair with a second colon, and points to the JSON form.
+- **In `OWNER_TOKENS=me:a:b`, is the token `a:b` or `b`?** A wrong guess would lock the owner out,
+  so the server refuses a pair with a second colon, and points to the JSON form.
 
 ## Rules that must always hold
 An *explanation* is a set of boards, no larger than the fault limit, such that every board outside

@@ -17,8 +17,8 @@ it:
     OWNER_TOKENS=me:$TOKEN tmp/main --listen 127.0.0.1:7070 --data data &
 
 For several tokens, put commas between the pairs. If a name or a token has a colon, a comma or a
-double quote, write the setting as JSON: `{"token":"name"}`. If any token breaks these rules, the
-server says so and exits with code 2, before it listens or touches its data.
+double quote, write the setting as JSON: `{"token":"name"}`. If any token isn't one word of that
+size, the server says so and exits with code 2, before it listens or touches its data.
 
 For real boards, listen on the bench network's address. Nothing is encrypted, so use a network that
 you trust. Once it prints `listening`, this plays three boards from bash:
@@ -43,7 +43,8 @@ The status is then:
 A request is one line of words, of up to 256 bytes. A connection's first line is `BOARD key` or
 `OWNER token`, which gets `OK`. A listing is `OK n` followed by n lines. A board may have four
 connections at once. A fifth closes its oldest, so it can always come back after a restart. There's
-no limit for each address, so a flood of hundreds of new connections a second can keep newcomers out.
+no limit for each address, so a flood of hundreds of new connections a second can keep newcomers
+out.
 
 | A board sends | The reply |
 |-|-|
@@ -67,7 +68,7 @@ test the old board or an empty socket, and hold that against the new one.
 
 **A diagnosis holds only if no board broke or was fixed between its tests.** The server can't always
 notice when one did: a board that breaks after passing may stay cleared, and a healthy one may be
-condemned in its place. No test is repeated within a round. So send `RETEST` whenever a board may
+condemned in its place. No test is repeated unless you ask. So send `RETEST` whenever a board may
 have broken or been fixed since the round began, as when a cleared board misbehaves, and before you
 rely on an old diagnosis. The boards then test afresh under new ticket numbers, and a report on an
 earlier ticket gets `ERR stale`. If you know which board changed, `REPLACE` is enough.
@@ -86,8 +87,8 @@ A rejected request gets `ERR` and a word, and changes nothing:
 `ERR down` means that the disk failed, and closes the connection too. After that or no reply, the
 request may or may not have taken effect.
 
-At a shutdown, or a board's fifth connection, a request that's under way has a few seconds to finish.
-After that its connection is closed: a change gets no reply, and a question gets `ERR busy`.
+At a shutdown, or a board's fifth connection, a request that's under way has a few seconds to
+finish. After that its connection is closed: a change gets no reply, and a question gets `ERR busy`.
 
 ## What's proved
 These hold for any bench and any verdicts.
@@ -118,8 +119,8 @@ These hold for any bench and any verdicts.
 - A well-formed `REPLACE` or `REMOVE` is accepted exactly when the board exists and no other has the
   new key. It discards exactly the verdicts and tickets by or about that board, and leaves the other
   boards and the limit alone. A discarded ticket never comes back.
-- `RETEST` with no argument is always accepted. It leaves no verdict or ticket, and leaves the boards,
-  their keys and the limit alone. No earlier ticket's number is used again.
+- `RETEST` with no argument is always accepted. It leaves no verdict or ticket, and leaves the
+  boards, their keys and the limit alone. No earlier ticket's number is used again.
 - A rejected command changes nothing, and nor do the owner's questions.
 
 **The server**
