@@ -1,12 +1,11 @@
 # Notes
 
 ## Open questions about the spec
-- **In `OWNER_TOKENS=me:a:b`, is the token `a:b` or `b`?** A wrong guess would lock the owner out,
-  so the server refuses a pair with a second colon, and points to the JSON form.
+None.
 
 ## Rules that must always hold
 An *explanation* is a set of boards, no larger than the fault limit, such that every board outside
-it has told the truth.
+it has told the truth. A test is *possible* if the wiring is `ALL`, or its wire is listed.
 
 1. A board is condemned exactly when it's faulty in every explanation, and cleared exactly when it's
    healthy in all of them.
@@ -18,7 +17,8 @@ it has told the truth.
 5. A board speaks only for itself. It can't report another board's test, take back a verdict, or
    change the bench.
 6. A test that the server picks is new and could rule out an explanation, and it picks one whenever
-   there is one.
+   there is one. `NEXT` and `SUGGEST` pick among the possible tests, and `SUGGEST WIRE` among the
+   rest.
 7. Whatever the server has confirmed survives a crash or a power cut.
 8. No board holds more than four connections, and nobody who has signed in loses a connection because
    of another board.
@@ -26,6 +26,11 @@ it has told the truth.
    after a crash.
 10. Only the owner can start a new round, and it changes no board, key or limit.
 11. Every token that the server starts with can be used to sign in.
+12. No board is ever given a test that isn't possible, and no report is accepted on a ticket whose
+    test has been impossible at any time since it was handed out.
+13. Only the owner changes the wiring, and changing it never changes a verdict or the diagnosis.
+14. If the tolerance is at least the limit, no more boards than the limit are broken, and every
+    healthy board has reported until it gets `WAIT`, then no board is uncertain.
 
 ## Other rules
 The owner has decided these:
@@ -33,6 +38,7 @@ The owner has decided these:
 - Boards have keys and the owner a token. The owner sets the limit, which starts at 3.
 - Four connections for a board are enough.
 - There's no limit for each address.
+- The server doesn't start if a pair in `OWNER_TOKENS` has a second colon.
 
 The rest are ours:
 - A healthy tester is taken to notice every fault.
@@ -46,6 +52,7 @@ The rest are ours:
   subject that has been tested least.
 - While no explanation fits, boards are told to wait, but their reports are still recorded.
 - Changing the limit keeps every verdict.
+- `SUGGEST WIRE` names no test that has a verdict, even if its wire has since been cut.
 - `REPLACE` may keep the key, as after a repair. If the key changes or the board is removed, the old
   board is shut out at its next request, valid or not, even on a connection that it had open.
 - A request that's cut off isn't run. Nor is one that takes over 30 seconds to arrive, and its
