@@ -1,5 +1,5 @@
-// The boards on the bench, the tests that they were given and their verdicts. Other modules can't
-// write its fields, and each method makes its own checks.
+// The boards on the bench, their wiring, the tests that they were given and their verdicts. Other
+// modules can't write its fields, and each method makes its own checks.
 part bench_terms
 
 import bytes { Bytes }
@@ -7,6 +7,7 @@ import ./board_keys { KeyHash }
 import ./evidence { Evidence, FaultLimit, Outcome, Test, Verdict }
 import ./rejection { Rejection }
 import ./seats { Seat, SeatSet, seat_count }
+import ./wiring { Wiring }
 
 pub type Name = Text where is_name(it)
 
@@ -25,12 +26,18 @@ pub type Bench {
   pub readonly assignments: Map<Ticket, Test> = Map(),
   pub readonly verdicts: List<Verdict> = [],
   tickets_issued: Int = 0,
+  pub readonly wiring: Wiring = Wiring {},
 }
   // Every test is between boards that are on the bench, so an empty seat has no past.
   claim every verdict in @verdicts {
     @boards.has(verdict.test.tester) and @boards.has(verdict.test.subject)
   }
   claim every _, test in @assignments { @boards.has(test.tester) and @boards.has(test.subject) }
+
+  // So is every wire, and none goes from a board to itself.
+  claim every wire in @wiring.wires {
+    @boards.has(wire.tester) and @boards.has(wire.subject) and wire.tester != wire.subject
+  }
 
   // No two boards share a name or a key.
   // allow(slow-guard): there are at most 32 boards.
@@ -91,7 +98,7 @@ pub fn Bench.evidence(self) -> Evidence {
 
 pub fn Bench.set_fault_limit(edit self, fault_limit: FaultLimit) {
   claim @fault_limit == fault_limit
-  claim identical(@boards, old @boards) and @has_same_tests(old self)
+  claim identical(@boards, old @boards) and @has_same_tests(old self) and @has_same_wiring(old self)
 
   @fault_limit = fault_limit
 }
@@ -135,6 +142,7 @@ pub fn Bench.remove(edit self, name: Name) {
 
   seat = @seat_named(name) else fail Rejection.missing
   @forget(seat)
+  @wiring.wires.retain(wire => not wire.involves(seat))
   _ = @boards.swap_remove(seat)
 }
 
@@ -142,6 +150,35 @@ pub fn Bench.remove(edit self, name: Name) {
 fn Bench.forget(edit self, seat: Seat) {
   @verdicts.retain(verdict => not verdict.test.involves(seat))
   @assignments.retain((_, test) => not test.involves(seat))
+}
+
+pub fn Bench.wire(edit self, tester: Name, subjects: [Name]) {
+  claim succeeds == (old self).can_wire(tester, subjects)
+  claim if succeeds { @has_wired(old self, tester, subjects) } else { identical(self, old self) }
+
+  wires = @wires_between(tester, subjects)
+  @wiring.wires.extend(wires)
+}
+
+pub fn Bench.cut(edit self, tester: Name, subjects: [Name]) {
+  claim succeeds == (old self).can_wire(tester, subjects)
+  claim if succeeds { @has_cut(old self, tester, subjects) } else { identical(self, old self) }
+
+  wires = @wires_between(tester, subjects)
+  @wiring.wires.retain(wire => not wires.has(wire))
+}
+
+fn Bench.wires_between(self, tester: Name, subjects: [Name]) -> List<Test> {
+  claim if succeeds {
+    every wire: Test { result.has(wire) == @is_between(wire, tester, subjects) }
+  }
+
+  if subjects.is_empty() or subjects.has(tester) { fail Rejection.bad }
+  from = @seat_named(tester) else fail Rejection.missing
+  subjects.map(name => Test {
+    tester: from,
+    subject: @seat_named(name) else fail Rejection.missing,
+  })
 }
 
 // Tickets go on from the last number, so that a late report can't count in the new round.

@@ -15,10 +15,29 @@ pub spec fn Bench.can_replace(self, board: Board) -> Bool {
     and every _, other in @boards { other.name == board.name or other.key != board.key }
 }
 
-// Whether the boards and the fault limit, which only the owner may change, are as they were.
-pub spec fn Bench.has_same_setup(self, before: Bench) -> Bool {
-  identical(@boards, before.boards) and @fault_limit == before.fault_limit
+// The same goes for cutting.
+pub spec fn Bench.can_wire(self, tester: Name, subjects: [Name]) -> Bool {
+  @has_board_named(tester)
+    and subjects.size > 0
+    and every subject in subjects { subject != tester and @has_board_named(subject) }
 }
+
+// Whether a wire goes from the board with this name to one with any of those.
+pub spec fn Bench.is_between(self, wire: Test, tester: Name, subjects: [Name]) -> Bool {
+  @boards.get(wire.tester)?.name == tester
+    and @boards.get(wire.subject) is some(subject)
+    and subjects.has(subject.name)
+}
+
+// Whether the boards, the fault limit and the wiring, which only the owner may change, are as they
+// were.
+pub spec fn Bench.has_same_setup(self, before: Bench) -> Bool {
+  identical(@boards, before.boards)
+    and @fault_limit == before.fault_limit
+    and @has_same_wiring(before)
+}
+
+pub spec fn Bench.has_same_wiring(self, before: Bench) -> Bool { identical(@wiring, before.wiring) }
 
 // Whether the tickets and the verdicts are as they were.
 pub spec fn Bench.has_same_tests(self, before: Bench) -> Bool {
@@ -27,19 +46,44 @@ pub spec fn Bench.has_same_tests(self, before: Bench) -> Bool {
 
 // Whether the only change is that this board has taken an empty seat.
 pub spec fn Bench.has_added(self, before: Bench, board: Board) -> Bool {
-  @has_same_tests(before) and any seat: Seat {
+  @has_same_tests(before) and @has_same_wiring(before) and any seat: Seat {
     not before.boards.has(seat) and @has_seated(before, seat, board)
   }
 }
 
 // Whether the only change is that the named board has gone, with its verdicts and tickets, and any
-// successor has its seat.
+// successor has its seat. Its wires stay only for a successor.
 pub spec fn Bench.has_swapped(self, before: Bench, name: Str, successor: Board?) -> Bool {
   every seat, former in before.boards {
     if former.name == name {
-      @has_seated(before, seat, successor) and @has_forgotten(before, seat)
+      @has_seated(before, seat, successor)
+        and @has_forgotten(before, seat)
+        and if successor is none { @has_unwired(before, seat) } else { @has_same_wiring(before) }
     }
   }
+}
+
+// Whether the only change is that these wires are listed.
+pub spec fn Bench.has_wired(self, before: Bench, tester: Name, subjects: [Name]) -> Bool {
+  @has_rewired(before) and @wiring.mode == before.wiring.mode and every wire: Test {
+    @wiring.wires.has(wire)
+      == (before.wiring.wires.has(wire) or before.is_between(wire, tester, subjects))
+  }
+}
+
+// Whether the only change is that these wires are off the list.
+pub spec fn Bench.has_cut(self, before: Bench, tester: Name, subjects: [Name]) -> Bool {
+  @has_rewired(before) and @wiring.mode == before.wiring.mode and every wire: Test {
+    @wiring.wires.has(wire)
+      == (before.wiring.wires.has(wire) and not before.is_between(wire, tester, subjects))
+  }
+}
+
+// Whether all but the wiring is as it was.
+pub spec fn Bench.has_rewired(self, before: Bench) -> Bool {
+  identical(@boards, before.boards)
+    and @fault_limit == before.fault_limit
+    and @has_same_tests(before)
 }
 
 // Whether the only change is that every verdict and ticket is gone. Their numbers stay used.
@@ -97,4 +141,12 @@ spec fn Bench.has_forgotten(self, before: Bench, seat: Seat) -> Bool {
     and every ticket, test in before.assignments {
       test.tester == seat or test.subject == seat or @assignments.get(ticket) == test
     }
+}
+
+// Whether the wiring has lost just the wires to and from this seat.
+spec fn Bench.has_unwired(self, before: Bench, seat: Seat) -> Bool {
+  @wiring.mode == before.wiring.mode and every wire: Test {
+    @wiring.wires.has(wire)
+      == (before.wiring.wires.has(wire) and wire.tester != seat and wire.subject != seat)
+  }
 }

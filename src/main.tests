@@ -867,6 +867,87 @@ test "whatever fails, a new round starts whole or not at all, and a confirmed on
   })
 }
 
+// ## Wiring
+
+fn command(requests: [Str]) {
+  for request in requests { expect send("owner", request) == "OK" }
+}
+
+// Returns the reply to WIRES, with slashes between its lines.
+fn wires(connection: Str = "owner") -> Text { send(connection, "WIRES").replace("\n", "/") }
+
+const no_wires = "OK 4/wiring all/ada tests/bo tests/cy tests"
+
+test "a wire stays until it's cut, or one of its boards is removed" {
+  with_three_boards(() => {
+    command(["WIRE ada cy bo cy", "WIRE bo ada", "WIRE cy bo"])
+    expect wires() == "OK 4/wiring all/ada tests bo cy/bo tests ada/cy tests bo"
+
+    command(["REPLACE bo {key_of("new-bo")}", "RETEST", "LIMIT 2"])
+    expect wires() == "OK 4/wiring all/ada tests bo cy/bo tests ada/cy tests bo"
+
+    command(["REMOVE bo", "ADD bo {key_of("bo")}"])
+    expect wires() == "OK 4/wiring all/ada tests cy/bo tests/cy tests"
+
+    command(["CUT ada cy bo cy"])
+    expect wires() == no_wires
+  })
+}
+
+test "wires are listed in order of name" {
+  with_server(() => {
+    expect wires() == "OK 1/wiring all"
+    for name in ["b", "a_", "a-", "a"] { add_board(name) }
+    command(["WIRE b a_ a a-"])
+    expect wires() == "OK 5/wiring all/a tests/a- tests/a_ tests/b tests a a- a_"
+  })
+}
+
+test "a wiring command that's rejected changes nothing, and the connection carries on" {
+  with_three_boards(() => {
+    for request in [
+      "WIRE", "WIRE ada", "WIRE dee", "WIRE ada bo ada", "WIRE dee BO", "CUT", "CUT ada",
+      "CUT ADA dee", "CUT dee dee", "WIRES ada",
+    ] {
+      expect send("owner", request) == "ERR bad"
+    }
+
+    for request in ["WIRE ada bo dee", "CUT dee ada"] {
+      expect send("owner", request) == "ERR missing"
+    }
+
+    expect wires() == no_wires
+  })
+}
+
+test "a board can't change the wiring, or ask about it" {
+  with_three_boards(() => {
+    expect send("ada", each("WIRE ada bo", "CUT ada bo", "WIRES")) == "ERR unknown"
+    expect wires() == no_wires
+  })
+}
+
+// The last server that had no wiring saved this. On the bench of three, ada has failed bo under
+// ticket 1, and cy holds ticket 2, to test ada.
+const saved_before_wiring = embed "../test/before_wiring/"
+
+test "a bench that was saved before there was wiring carries on, with every test possible" {
+  settings: List<Text> = ["--listen", "127.0.0.1:8090", "OWNER_TOKENS=me:{owner_token}"]
+  scenarios.run(main, autostart: false, settings: settings, () => {
+    for (name, contents) in saved_before_wiring {
+      main_host().edit_disk(disk => disk.write_file("data/{name}", contents))
+    }
+
+    start([])
+    sign_in_owner("owner")
+    expect wires() == no_wires
+    expect send("cy", "BOARD {key_of("cy")}") == "OK"
+    expect send("cy", "REPORT 2 PASS") == "OK"
+    expect send("owner", "STATUS")
+      == "OK 5\nlimit 1\nexplanations 1\ncleared ada cy\ncondemned bo\nuncertain"
+  })
+}
+
 // ## The owner's tokens
 
 // Returns whether the server starts with this OWNER_TOKENS. If it does, each of these tokens has to
@@ -969,10 +1050,18 @@ fn Session.crash(edit self) {
   sign_in_owner("owner")
 }
 
+// Most of the names are on the bench.
+fn Session.edit_wires(edit self) {
+  var names = @model.keys.keys() + [@pick(session_names)]
+  @rng.shuffle(edit names)
+  command = @pick(["WIRE", "WIRE", "CUT"])
+  @ask_as_owner("{command} {names.first_items(2 + @rng.below(2)).join(" ")}")
+}
+
 fn Session.take_a_step(edit self) {
   (name, key) = (@pick(session_names), @pick(session_keys))
   outcome = @pick(["PASS", "PASS", "FAIL"])
-  match @rng.below(25) {
+  match @rng.below(32) {
     0..=2 => @ask_as_owner("ADD {name} {key}")
     3..=4 => @ask_as_owner("REPLACE {name} {key}")
     5 => @ask_as_owner("REMOVE {name}")
@@ -986,6 +1075,7 @@ fn Session.take_a_step(edit self) {
       _ = @ask_as_board(key, "REPORT {ticket} {outcome}")
     }
     14 => @ask_as_owner("RETEST")
+    15..=19 => @edit_wires()
     else => {
       reply = @ask_as_board(key, "NEXT")
       if reply.words().list() is ["TEST", ticket, _] {
@@ -1004,7 +1094,7 @@ test "through every command and crashes between them, each reply is the model's"
 
     for _ in 0..50 {
       session.take_a_step()
-      for question in ["STATUS", "EXPLAIN", "SUGGEST", "VERDICTS"] {
+      for question in ["STATUS", "EXPLAIN", "SUGGEST", "VERDICTS", "WIRES"] {
         session.ask_as_owner(question)
       }
     }

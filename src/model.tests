@@ -11,6 +11,7 @@ pub type Model {
   tickets: Map<Int, Pair> = Map(),
   pub readonly tickets_seen: List<Int> = [],
   said: List<Said> = [],
+  wires: List<Pair> = [],
 }
 
 pub fn Model.new() -> Model { Model {} }
@@ -40,6 +41,8 @@ pub fn Model.check_owner(edit self, request: Str, reply: Str) {
       @said.clear()
       @tickets.clear()
     }
+    ["WIRE" | "CUT", ..] => expect reply == @edit_wires(request.words().list())
+    ["WIRES"] => expect reply == @wiring()
     else => panic("the model doesn't know {request}")
   }
 }
@@ -64,16 +67,44 @@ fn Model.add(edit self, name: Str, key: Str) -> Text {
 
 fn Model.remove(edit self, name: Str) -> Text {
   if @keys.swap_remove(name) is none { return "ERR missing" }
+  @forget(name)
+  @wires.retain(pair => pair.tester != name and pair.subject != name)
+  "OK"
+}
+
+fn Model.forget(edit self, name: Str) {
   @said.retain(each => each.pair.tester != name and each.pair.subject != name)
   @tickets.retain((_, pair) => pair.tester != name and pair.subject != name)
-  "OK"
 }
 
 fn Model.replace(edit self, name: Str, key: Str) -> Text {
   if not @keys.has(name) { return "ERR missing" }
   if @holder_of(key) is some(holder) and holder != name { return "ERR taken" }
-  _ = @remove(name)
-  @add(name, key)
+  @forget(name)
+  @keys[name] = key
+  "OK"
+}
+
+fn Model.edit_wires(edit self, words: [Str]) -> Text {
+  (tester, subjects) = (words[1], words[2..])
+  if subjects.is_empty() or subjects.has(tester) { return "ERR bad" }
+  if words[1..].any(name => not @keys.has(name)) { return "ERR missing" }
+  @wires.retain(pair => pair.tester != tester or not subjects.has(pair.subject))
+  if words[0] == "WIRE" {
+    for subject in subjects { @wires.push_unique(Pair { tester, subject }) }
+  }
+
+  "OK"
+}
+
+fn Model.wiring(self) -> Text {
+  var lines: List<Text> = ["wiring all"]
+  for name in @keys.keys().sorted() {
+    subjects = @wires.filter(pair => pair.tester == name).map(pair => pair.subject)
+    lines.push(line_of("{name} tests", subjects))
+  }
+
+  listing(lines)
 }
 
 fn Model.report(edit self, name: Str, ticket: Int, is_failure: Bool) -> Text {

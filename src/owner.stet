@@ -20,27 +20,29 @@ pub fn respond(words: [Str]) -> Text {
 
   // No command is skipped or run twice, and none is refused once it has run.
   claim state.change.calls.size == if asks_for_change(words) { 1 } else { 0 }
-  claim if words is ["STATUS" | "EXPLAIN" | "SUGGEST" | "VERDICTS", ..] { state.query called }
+  claim if asks_question(words) { state.query called }
   claim if state.change returned _ or state.query returned _ { succeeds }
 
   // Unless a question is malformed, it's only ever refused as busy.
-  claim if fails and words is ["STATUS" | "EXPLAIN" | "SUGGEST" | "VERDICTS", ..] {
-    fails :busy or (fails :bad and answer failed :bad)
-  }
+  claim if fails and asks_question(words) { fails :busy or (fails :bad and answer failed :bad) }
 
   match words {
-    ["ADD" | "REPLACE" | "REMOVE" | "LIMIT" | "RETEST", ..] => {
+    ["ADD" | "REPLACE" | "REMOVE" | "LIMIT" | "RETEST" | "WIRE" | "CUT", ..] => {
       state.change(bench => make_change(edit bench, words))
       "OK"
     }
-    ["STATUS" | "EXPLAIN" | "SUGGEST" | "VERDICTS", ..] =>
+    ["STATUS" | "EXPLAIN" | "SUGGEST" | "VERDICTS" | "WIRES", ..] =>
       state.query(bench => answer(bench, words))
     else => fail Rejection.unknown
   }
 }
 
 spec fn asks_for_change(words: [Str]) -> Bool {
-  words is ["ADD" | "REPLACE" | "REMOVE" | "LIMIT" | "RETEST", ..]
+  words is ["ADD" | "REPLACE" | "REMOVE" | "LIMIT" | "RETEST" | "WIRE" | "CUT", ..]
+}
+
+spec fn asks_question(words: [Str]) -> Bool {
+  words is ["STATUS" | "EXPLAIN" | "SUGGEST" | "VERDICTS" | "WIRES", ..]
 }
 
 fn make_change(edit bench: Bench, words: [Str]) {
@@ -57,7 +59,16 @@ fn make_change(edit bench: Bench, words: [Str]) {
       and bench.fault_limit == limit
       and identical(bench.boards, was.boards)
       and bench.has_same_tests(was)
+      and bench.has_same_wiring(was)
     ["RETEST"] => succeeds and bench.has_started_round(was)
+    ["WIRE", word, ..]
+      if Name.of(word) is some(tester) and parse_names(words[2..]) returns subjects => succeeds
+          == was.can_wire(tester, subjects)
+        and (fails or bench.has_wired(was, tester, subjects))
+    ["CUT", word, ..]
+      if Name.of(word) is some(tester) and parse_names(words[2..]) returns subjects => succeeds
+          == was.can_wire(tester, subjects)
+        and (fails or bench.has_cut(was, tester, subjects))
     else => fails :bad
   }
 
@@ -67,6 +78,8 @@ fn make_change(edit bench: Bench, words: [Str]) {
     ["REMOVE", name] => bench.remove(parse_name(name))
     ["LIMIT", limit] => bench.set_fault_limit(parse_fault_limit(limit))
     ["RETEST"] => bench.start_round()
+    ["WIRE", tester, ..] => bench.wire(parse_name(tester), parse_names(words[2..]))
+    ["CUT", tester, ..] => bench.cut(parse_name(tester), parse_names(words[2..]))
     else => fail Rejection.bad
   }
 }
@@ -80,6 +93,7 @@ fn answer(bench: Bench, words: [Str]) -> Text {
         succeeds and result == reports.explanations(bench, skipped)
     ["SUGGEST"] => succeeds and result == reports.suggestion(bench)
     ["VERDICTS"] => succeeds and result == reports.verdicts(bench)
+    ["WIRES"] => succeeds and result == reports.wires(bench)
     else => fails :bad
   }
 
@@ -89,11 +103,21 @@ fn answer(bench: Bench, words: [Str]) -> Text {
     ["EXPLAIN", skipped] => reports.explanations(bench, parse_size(skipped))
     ["SUGGEST"] => reports.suggestion(bench)
     ["VERDICTS"] => reports.verdicts(bench)
+    ["WIRES"] => reports.wires(bench)
     else => fail Rejection.bad
   }
 }
 
 fn parse_name(word: Str) -> Name { Name.of(word) else fail Rejection.bad }
+
+fn parse_names(words: [Str]) -> List<Name> {
+  claim succeeds == every word in words { Name.of(word) is not none }
+  claim if succeeds {
+    result.size == words.size and every at, word in words { result[at] == word }
+  }
+
+  words.map(word => parse_name(word))
+}
 
 fn parse_board(name: Str, key: Str) -> Board {
   claim succeeds == (Name.of(name) is not none and key.size >= 16)

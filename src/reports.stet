@@ -1,7 +1,7 @@
 // The replies to the owner's questions.
 import ./bench { Bench }
 import ./diagnosis { diagnose }
-import ./evidence { Evidence, Verdict }
+import ./evidence { Evidence, Test, Verdict }
 import ./planning
 import ./seats { Seat, SeatSet }
 
@@ -81,6 +81,38 @@ fn verdict_line(bench: Bench, verdict: Verdict) -> Text {
 
   test = verdict.test
   "{bench.name_at(test.tester)} {verdict.outcome.name} {bench.name_at(test.subject)}"
+}
+
+// Lists the mode, and then each board's wires.
+pub fn wires(bench: Bench) -> Text {
+  spec lines = result.parts('\n')
+  spec seats = in_order_of_name(bench)
+  claim lines[0] == "OK {seats.size + 1}" and lines.size == seats.size + 2
+  claim lines[1] == if bench.wiring.mode is :all { "wiring all" } else { "wiring listed" }
+  claim every at, seat in seats { lines[at + 2] == wires_line(bench, seat) }
+
+  mode: Text = "wiring {bench.wiring.mode.name}"
+  listing([mode] + in_order_of_name(bench).map(seat => wires_line(bench, seat)))
+}
+
+fn in_order_of_name(bench: Bench) -> List<Seat> {
+  claim is_permutation(result, bench.boards.keys())
+
+  bench.boards.keys().sorted_by(seat => bench.name_at(seat))
+}
+
+fn wires_line(bench: Bench, tester: Seat) -> Text {
+  claim not result.has('\n')
+
+  "{bench.name_at(tester)} {line_of_names(bench, "tests", subjects_of(bench, tester))}"
+}
+
+fn subjects_of(bench: Bench, tester: Seat) -> List<Seat> {
+  claim every subject: Seat {
+    result.has(subject) == bench.wiring.wires.has(Test { tester, subject })
+  }
+
+  bench.boards.keys().filter(subject => bench.wiring.wires.has(Test { tester, subject }))
 }
 
 pub fn suggestion(bench: Bench) -> Text {

@@ -1,0 +1,8 @@
+// Which boards can test which.
+import ./evidence { Test }
+
+// Whether every test is possible, or only those along a listed wire.
+pub type Mode = all | listed
+
+// A wire goes one way, so it's listed as the test that can run along it.
+pub data Wiring { mode: Mode = :all, wires: Set<Test> = Set() }

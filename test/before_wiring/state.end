@@ -1,0 +1,2 @@
+
+3554868536 2472 11 2 1396
