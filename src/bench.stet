@@ -7,7 +7,7 @@ import ./board_keys { KeyHash }
 import ./evidence { Evidence, FaultLimit, Outcome, Test, Verdict }
 import ./rejection { Rejection }
 import ./seats { Seat, SeatSet, seat_count }
-import ./wiring { Wiring }
+import ./wiring { Mode, Wiring }
 
 pub type Name = Text where is_name(it)
 
@@ -38,6 +38,9 @@ pub type Bench {
   claim every wire in @wiring.wires {
     @boards.has(wire.tester) and @boards.has(wire.subject) and wire.tester != wire.subject
   }
+
+  // Only a possible test has a ticket.
+  claim every _, test in @assignments { @wiring.allows(test) }
 
   // No two boards share a name or a key.
   // allow(slow-guard): there are at most 32 boards.
@@ -165,7 +168,22 @@ pub fn Bench.cut(edit self, tester: Name, subjects: [Name]) {
   claim if succeeds { @has_cut(old self, tester, subjects) } else { identical(self, old self) }
 
   wires = @wires_between(tester, subjects)
-  @wiring.wires.retain(wire => not wires.has(wire))
+  @rewire(Wiring { ..@wiring, wires: @wiring.wires.filter(wire => not wires.has(wire)) })
+}
+
+pub fn Bench.set_wiring_mode(edit self, mode: Mode) {
+  claim @has_switched(old self, mode)
+
+  @rewire(Wiring { ..@wiring, mode })
+}
+
+// A test that's no longer possible loses its ticket, since its tester may have found the subject
+// out of reach. Its verdicts stay.
+fn Bench.rewire(edit self, take changed: Wiring) {
+  proved require every wire in changed.wires { @wiring.wires.has(wire) }
+
+  @assignments.retain((_, test) => changed.allows(test))
+  @wiring = changed
 }
 
 fn Bench.wires_between(self, tester: Name, subjects: [Name]) -> List<Test> {
@@ -192,7 +210,7 @@ pub fn Bench.start_round(edit self) {
 // Returns the ticket for a test. A test that was handed out before keeps its ticket, so a board
 // that asks over and over can't fill the bench.
 pub fn Bench.assign(edit self, test: Test) -> Ticket {
-  require @boards.has(test.tester), @boards.has(test.subject)
+  require @boards.has(test.tester), @boards.has(test.subject), @wiring.allows(test)
   claim @has_assigned(old self, result, test)
 
   for ticket, assigned in @assignments {

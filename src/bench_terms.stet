@@ -71,7 +71,7 @@ pub spec fn Bench.has_wired(self, before: Bench, tester: Name, subjects: [Name])
   }
 }
 
-// Whether the only change is that these wires are off the list.
+// Whether the only change to the wiring is that these wires are off the list.
 pub spec fn Bench.has_cut(self, before: Bench, tester: Name, subjects: [Name]) -> Bool {
   @has_rewired(before) and @wiring.mode == before.wiring.mode and every wire: Test {
     @wiring.wires.has(wire)
@@ -79,11 +79,21 @@ pub spec fn Bench.has_cut(self, before: Bench, tester: Name, subjects: [Name]) -
   }
 }
 
-// Whether all but the wiring is as it was.
+// Whether the only change to the wiring is that it has this mode.
+pub spec fn Bench.has_switched(self, before: Bench, mode: Mode) -> Bool {
+  @has_rewired(before) and @wiring.mode == mode and identical(@wiring.wires, before.wiring.wires)
+}
+
+// Whether the only change, apart from the wiring, is that the tests which aren't possible have lost
+// their tickets.
 pub spec fn Bench.has_rewired(self, before: Bench) -> Bool {
   identical(@boards, before.boards)
     and @fault_limit == before.fault_limit
-    and @has_same_tests(before)
+    and @verdicts == before.verdicts
+    and (every ticket, test in @assignments { before.assignments.get(ticket) == test })
+    and every ticket, test in before.assignments {
+      @assignments.has(ticket) == @wiring.allows(test)
+    }
 }
 
 // Whether the only change is that every verdict and ticket is gone. Their numbers stay used.

@@ -4,7 +4,7 @@ import ./board_keys { KeyHash }
 import ./evidence { Outcome }
 import ./planning
 import ./rejection { Rejection }
-import ./seats { Seat, SeatSet }
+import ./seats { Seat }
 import ./state
 
 // Carries out a request, and returns the reply.
@@ -76,7 +76,7 @@ fn parse_outcome(word: Str) -> Outcome {
 fn next_test(edit bench: Bench, tester: Seat) -> Text {
   claim was_given_best_test(tester, old bench, bench, result)
 
-  match planning.plan(bench.evidence(), SeatSet {}.plus(tester)) {
+  match planning.plan(bench.evidence(), bench.wiring, :possible_for(tester)) {
     :run(test, _) => "TEST {bench.assign(test)} {bench.name_at(test.subject)}"
     :nothing_useful | :unexplained => "WAIT"
   }
@@ -98,7 +98,7 @@ spec fn spoke_only_for(seat: Seat, before: Bench, after: Bench) -> Bool {
 
 // Whether the reply has the ticket and the subject of the test that's planned for this board alone.
 spec fn was_given_best_test(seat: Seat, before: Bench, after: Bench, reply: Str) -> Bool {
-  match planning.plan(before.evidence(), SeatSet {}.plus(seat)) {
+  match planning.plan(before.evidence(), before.wiring, :possible_for(seat)) {
     :run(test, _) => any ticket, _ in after.assignments {
       after.has_assigned(before, ticket, test)
         and before.boards.get(test.subject) is some(subject)

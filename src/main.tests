@@ -878,18 +878,92 @@ fn wires(connection: Str = "owner") -> Text { send(connection, "WIRES").replace(
 
 const no_wires = "OK 4/wiring all/ada tests/bo tests/cy tests"
 
+test "boards test only along listed wires, and a verdict outlasts its wire" {
+  with_three_boards(() => {
+    command(["WIRING LISTED"])
+    for name in ["ada", "bo", "cy"] { expect send(name, "NEXT") == "WAIT" }
+    expect send("owner", "SUGGEST") == "NONE"
+
+    command(["WIRE ada cy"])
+    expect send("cy", "NEXT") == "WAIT"
+    expect send("ada", "NEXT") == "TEST 1 cy"
+    expect send("ada", "REPORT 1 FAIL") == "OK"
+    status = send("owner", "STATUS")
+    expect status == "OK 5\nlimit 1\nexplanations 2\ncleared bo\ncondemned\nuncertain ada cy"
+    expect send("owner", "SUGGEST") == "NONE"
+
+    command(["CUT ada cy"])
+    expect send("owner", "STATUS") == status
+    command(["WIRE bo ada"])
+    expect send("bo", "NEXT") == "TEST 2 ada"
+    expect send("bo", "REPORT 2 PASS") == "OK"
+    expect standings() == "cleared ada bo/condemned cy/uncertain"
+    expect send("ada", "REPORT 1 FAIL") == "ERR stale"
+    expect send("owner", "VERDICTS") == "OK 2\nada failed cy\nbo passed ada"
+
+    command(["WIRE ada cy"])
+    expect send("ada", "NEXT") == "WAIT"
+  })
+}
+
+test "a ticket whose test was ever impossible is gone for good, even after a crash" {
+  with_three_boards(() => {
+    expect send("ada", "NEXT") == "TEST 1 bo"
+    expect send("bo", "NEXT") == "TEST 2 ada"
+    command(["CUT ada bo"])
+    expect send("ada", "NEXT") == "TEST 1 bo"
+    command(["WIRE bo ada", "WIRING LISTED", "WIRE ada bo"])
+
+    kill()
+    start([])
+    for name in ["ada", "bo"] { expect send("{name} again", "BOARD {key_of(name)}") == "OK" }
+    expect send("ada again", "REPORT 1 FAIL") == "ERR stale"
+    expect send("ada again", "NEXT") == "TEST 3 bo"
+    expect send("bo again", "REPORT 2 PASS") == "OK"
+    sign_in_owner("after")
+    expect send("after", "VERDICTS") == "OK 1\nbo passed ada"
+  })
+}
+
+test "a ring of twelve finds two broken neighbors, whether they lie or never call" {
+  names = List.filled_by(12, number => "b{number.zero_pad(2)}")
+  broken = ["b03", "b04"]
+  healthy = names.filter(name => not broken.has(name))
+  settled =
+    "OK 5\nlimit 2\nexplanations 1\ncleared {healthy.join(" ")}\ncondemned b03 b04\nuncertain"
+  with_server(() => {
+    command(["WIRING LISTED", "LIMIT 2"])
+    for name in names { add_board(name) }
+    neighbors = List.filled_by(12, at => "{names[(at + 1) % 12]} {names[(at + 11) % 12]}")
+    for at, name in names { command(["WIRE {name} {neighbors[at]}"]) }
+
+    _ = tasks.map_index(12, at => run_tests(names[at], subject => {
+      expect neighbors[at].words().has(subject)
+      broken.has(names[at]) == broken.has(subject)
+    }))
+
+    expect send("owner", "VERDICTS").lines()[1..].size <= 24
+    expect send("owner", "STATUS") == settled
+
+    command(["RETEST"])
+    _ = tasks.map(healthy, name => work(name, broken))
+    expect send("owner", "STATUS") == settled
+  })
+}
+
 test "a wire stays until it's cut, or one of its boards is removed" {
   with_three_boards(() => {
     command(["WIRE ada cy bo cy", "WIRE bo ada", "WIRE cy bo"])
     expect wires() == "OK 4/wiring all/ada tests bo cy/bo tests ada/cy tests bo"
 
-    command(["REPLACE bo {key_of("new-bo")}", "RETEST", "LIMIT 2"])
-    expect wires() == "OK 4/wiring all/ada tests bo cy/bo tests ada/cy tests bo"
+    command(["WIRING LISTED", "REPLACE bo {key_of("new-bo")}", "RETEST", "LIMIT 2"])
+    expect wires() == "OK 4/wiring listed/ada tests bo cy/bo tests ada/cy tests bo"
 
     command(["REMOVE bo", "ADD bo {key_of("bo")}"])
-    expect wires() == "OK 4/wiring all/ada tests cy/bo tests/cy tests"
+    expect wires() == "OK 4/wiring listed/ada tests cy/bo tests/cy tests"
+    for name in ["bo", "cy"] { expect send(name, "NEXT") == "WAIT" }
 
-    command(["CUT ada cy bo cy"])
+    command(["WIRING ALL", "CUT ada cy bo cy"])
     expect wires() == no_wires
   })
 }
@@ -907,7 +981,7 @@ test "a wiring command that's rejected changes nothing, and the connection carri
   with_three_boards(() => {
     for request in [
       "WIRE", "WIRE ada", "WIRE dee", "WIRE ada bo ada", "WIRE dee BO", "CUT", "CUT ada",
-      "CUT ADA dee", "CUT dee dee", "WIRES ada",
+      "CUT ADA dee", "CUT dee dee", "WIRES ada", "WIRING", "WIRING listed", "WIRING LISTED ada",
     ] {
       expect send("owner", request) == "ERR bad"
     }
@@ -922,7 +996,7 @@ test "a wiring command that's rejected changes nothing, and the connection carri
 
 test "a board can't change the wiring, or ask about it" {
   with_three_boards(() => {
-    expect send("ada", each("WIRE ada bo", "CUT ada bo", "WIRES")) == "ERR unknown"
+    expect send("ada", each("WIRE ada bo", "CUT ada bo", "WIRING LISTED", "WIRES")) == "ERR unknown"
     expect wires() == no_wires
   })
 }
@@ -1061,7 +1135,7 @@ fn Session.edit_wires(edit self) {
 fn Session.take_a_step(edit self) {
   (name, key) = (@pick(session_names), @pick(session_keys))
   outcome = @pick(["PASS", "PASS", "FAIL"])
-  match @rng.below(32) {
+  match @rng.below(36) {
     0..=2 => @ask_as_owner("ADD {name} {key}")
     3..=4 => @ask_as_owner("REPLACE {name} {key}")
     5 => @ask_as_owner("REMOVE {name}")
@@ -1076,6 +1150,7 @@ fn Session.take_a_step(edit self) {
     }
     14 => @ask_as_owner("RETEST")
     15..=19 => @edit_wires()
+    20..=21 => @ask_as_owner(@pick(["WIRING ALL", "WIRING LISTED", "WIRING LISTED"]))
     else => {
       reply = @ask_as_board(key, "NEXT")
       if reply.words().list() is ["TEST", ticket, _] {
@@ -1092,7 +1167,7 @@ test "through every command and crashes between them, each reply is the model's"
       session.ask_as_owner("ADD {session_names[at]} {session_keys[at]}")
     }
 
-    for _ in 0..50 {
+    for _ in 0..70 {
       session.take_a_step()
       for question in ["STATUS", "EXPLAIN", "SUGGEST", "VERDICTS", "WIRES"] {
         session.ask_as_owner(question)

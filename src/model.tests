@@ -12,6 +12,7 @@ pub type Model {
   pub readonly tickets_seen: List<Int> = [],
   said: List<Said> = [],
   wires: List<Pair> = [],
+  mode: Text = "all",
 }
 
 pub fn Model.new() -> Model { Model {} }
@@ -43,9 +44,17 @@ pub fn Model.check_owner(edit self, request: Str, reply: Str) {
     }
     ["WIRE" | "CUT", ..] => expect reply == @edit_wires(request.words().list())
     ["WIRES"] => expect reply == @wiring()
+    ["WIRING", mode] => {
+      expect reply == "OK"
+      @mode = mode.lower_ascii()
+    }
     else => panic("the model doesn't know {request}")
   }
+
+  @tickets = @tickets.filter((_, pair) => @is_possible(pair))
 }
+
+fn Model.is_possible(self, pair: Pair) -> Bool { @mode == "all" or @wires.has(pair) }
 
 // The same, for a request from the board that signed in with this key.
 pub fn Model.check_board(edit self, key: Str, request: Str, reply: Str) {
@@ -98,7 +107,7 @@ fn Model.edit_wires(edit self, words: [Str]) -> Text {
 }
 
 fn Model.wiring(self) -> Text {
-  var lines: List<Text> = ["wiring all"]
+  var lines: List<Text> = ["wiring {@mode}"]
   for name in @keys.keys().sorted() {
     subjects = @wires.filter(pair => pair.tester == name).map(pair => pair.subject)
     lines.push(line_of("{name} tests", subjects))
@@ -153,6 +162,7 @@ fn Model.best_tests(self, testers: [Text]) -> List<(Pair, Int)> {
     trusting = sets.filter(set => not set.has(tester))
     for subject in @keys.keys() {
       pair = Pair { tester, subject }
+      if not @is_possible(pair) { continue }
       if trusting.is_empty() or tester == subject or @said.any(each => each.pair == pair) {
         continue
       }

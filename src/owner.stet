@@ -27,7 +27,7 @@ pub fn respond(words: [Str]) -> Text {
   claim if fails and asks_question(words) { fails :busy or (fails :bad and answer failed :bad) }
 
   match words {
-    ["ADD" | "REPLACE" | "REMOVE" | "LIMIT" | "RETEST" | "WIRE" | "CUT", ..] => {
+    ["ADD" | "REPLACE" | "REMOVE" | "LIMIT" | "RETEST" | "WIRE" | "CUT" | "WIRING", ..] => {
       state.change(bench => make_change(edit bench, words))
       "OK"
     }
@@ -38,7 +38,7 @@ pub fn respond(words: [Str]) -> Text {
 }
 
 spec fn asks_for_change(words: [Str]) -> Bool {
-  words is ["ADD" | "REPLACE" | "REMOVE" | "LIMIT" | "RETEST" | "WIRE" | "CUT", ..]
+  words is ["ADD" | "REPLACE" | "REMOVE" | "LIMIT" | "RETEST" | "WIRE" | "CUT" | "WIRING", ..]
 }
 
 spec fn asks_question(words: [Str]) -> Bool {
@@ -69,6 +69,8 @@ fn make_change(edit bench: Bench, words: [Str]) {
       if Name.of(word) is some(tester) and parse_names(words[2..]) returns subjects => succeeds
           == was.can_wire(tester, subjects)
         and (fails or bench.has_cut(was, tester, subjects))
+    ["WIRING", "ALL"] => succeeds and bench.has_switched(was, :all)
+    ["WIRING", "LISTED"] => succeeds and bench.has_switched(was, :listed)
     else => fails :bad
   }
 
@@ -80,6 +82,8 @@ fn make_change(edit bench: Bench, words: [Str]) {
     ["RETEST"] => bench.start_round()
     ["WIRE", tester, ..] => bench.wire(parse_name(tester), parse_names(words[2..]))
     ["CUT", tester, ..] => bench.cut(parse_name(tester), parse_names(words[2..]))
+    ["WIRING", "ALL"] => bench.set_wiring_mode(:all)
+    ["WIRING", "LISTED"] => bench.set_wiring_mode(:listed)
     else => fail Rejection.bad
   }
 }

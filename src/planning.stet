@@ -6,19 +6,32 @@
 // more boards are broken than the limit allows.
 import ./evidence { Evidence, Outcome, Test, Verdict }
 import ./seats { Seat, SeatSet }
+import ./wiring { Wiring }
+
+// The tests to pick from.
+pub type Scope = possible | possible_for(tester: Seat)
+
+fn Scope.has(self, test: Test, wiring: Wiring) -> Bool {
+  match self {
+    :possible => wiring.allows(test)
+    :possible_for(tester) => test.tester == tester and wiring.allows(test)
+  }
+}
 
 pub type Plan = run(test: Test, sure_to_rule_out: Int) | nothing_useful | unexplained
 
 // How many explanations each outcome of a test would rule out.
 data Forecast { test: Test, if_passed: Int, if_failed: Int }
 
-// Picks the best test that one of `testers` could run.
-pub fn plan(evidence: Evidence, testers: SeatSet) -> Plan {
+// Picks the best test in `scope`.
+pub fn plan(evidence: Evidence, wiring: Wiring, scope: Scope) -> Plan {
   claim (result is :unexplained) == every faulty: SeatSet { not evidence.is_explained_by(faulty) }
   claim if result is :run(test, _) {
-    testers.has(test.tester) and is_useful(test, evidence)
+    is_in_scope(test, wiring, scope) and is_useful(test, evidence)
   } else {
-    every test: Test { not (testers.has(test.tester) and is_useful(test, evidence)) }
+    every test: Test {
+      not (is_in_scope(test, wiring, scope) and is_useful(test, evidence))
+    }
   }
 
   // A condemned board is given no tests.
@@ -31,7 +44,7 @@ pub fn plan(evidence: Evidence, testers: SeatSet) -> Plan {
   // No other test is sure to rule out more.
   claim if result is :run(best, count) {
     count == ruled_out_at_worst(best, evidence.explanations()) and every test: Test {
-      if testers.has(test.tester) and is_useful(test, evidence) {
+      if is_in_scope(test, wiring, scope) and is_useful(test, evidence) {
         ruled_out_at_worst(test, evidence.explanations()) <= count
       }
     }
@@ -40,7 +53,7 @@ pub fn plan(evidence: Evidence, testers: SeatSet) -> Plan {
   explanations = evidence.explanations()
   if explanations.is_empty() { return :unexplained }
 
-  best = best_of(new_tests(evidence, testers), explanations, evidence.verdicts)
+  best = best_of(new_tests(evidence, wiring, scope), explanations, evidence.verdicts)
     else return :nothing_useful
   :run(best.test, best.at_worst())
 }
@@ -66,17 +79,17 @@ fn best_of(tests: [Test], explanations: [SeatSet], verdicts: [Verdict]) -> Forec
     .max_by(each => each.merit(verdicts))
 }
 
-fn new_tests(evidence: Evidence, testers: SeatSet) -> List<Test> {
+fn new_tests(evidence: Evidence, wiring: Wiring, scope: Scope) -> List<Test> {
   claim every test: Test {
     result.has(test)
-      == (testers.has(test.tester)
+      == (is_in_scope(test, wiring, scope)
         and evidence.boards.has(test.tester)
         and evidence.boards.has(test.subject)
         and is_new(test, evidence))
   }
 
   every_pair(evidence.boards.seats())
-    .filter(test => testers.has(test.tester) and is_new(test, evidence))
+    .filter(test => scope.has(test, wiring) and is_new(test, evidence))
 }
 
 fn every_pair(seats: [Seat]) -> List<Test> {
@@ -128,6 +141,10 @@ fn Forecast.merit(self, verdicts: [Verdict]) -> (Int, Int, Int) {
 }
 
 // ## The terms of the claims
+
+spec fn is_in_scope(test: Test, wiring: Wiring, scope: Scope) -> Bool {
+  wiring.allows(test) and if scope is :possible_for(tester) { test.tester == tester }
+}
 
 spec fn rules_out(test: Test, outcome: Outcome, faulty: SeatSet) -> Bool {
   not faulty.has(test.tester) and not Verdict { test, outcome }.is_true(faulty)

@@ -2,11 +2,11 @@ import random
 import sim
 import ./diagnosis { diagnose }
 import ./evidence { FaultLimit }
-import ./examples { evidence_of, letters_of, set_of }
+import ./examples { evidence_of, letters_of, seat_of, set_of }
 
 // Returns the tester, the subject, and how many explanations the test is sure to rule out.
-fn pick(boards: Str, fault_limit: FaultLimit, verdicts: Str, testers: Str) -> Text {
-  match plan(evidence_of(boards, fault_limit, verdicts), set_of(testers)) {
+fn pick(boards: Str, fault_limit: FaultLimit, verdicts: Str, scope: Scope = :possible) -> Text {
+  match plan(evidence_of(boards, fault_limit, verdicts), Wiring {}, scope) {
     :run(test, count) => "{letter(test.tester)}{letter(test.subject)} {count}"
     :nothing_useful => "nothing"
     :unexplained => "unexplained"
@@ -15,21 +15,19 @@ fn pick(boards: Str, fault_limit: FaultLimit, verdicts: Str, testers: Str) -> Te
 
 fn letter(seat: Seat) -> Text { letters_of(SeatSet {}.plus(seat)) }
 
-expect pick("", 1, "", "") == "nothing"
-expect pick("a", 1, "", "a") == "nothing"
-expect pick("ab", 0, "a-b", "ab") == "unexplained"
+expect pick("", 1, "") == "nothing"
+expect pick("a", 1, "") == "nothing"
+expect pick("ab", 0, "a-b") == "unexplained"
 
-test "a quarrel is settled by a board that's outside it" {
-  expect pick("abc", 1, "a-b", "abc") == "ca 1"
-}
+test "a quarrel is settled by a board that's outside it" { expect pick("abc", 1, "a-b") == "ca 1" }
 
 test "a condemned board isn't asked, and no test is repeated" {
-  expect pick("abc", 1, "a-b c-b", "b") == "nothing"
-  expect pick("abc", 1, "a-b c-b a+c", "a") == "nothing"
+  expect pick("abc", 1, "a-b c-b", :possible_for(seat_of('b'))) == "nothing"
+  expect pick("abc", 1, "a-b c-b a+c", :possible_for(seat_of('a'))) == "nothing"
 }
 
 test "once one explanation is left, the board that was tested least is checked first" {
-  expect pick("abcd", 1, "a-b c-b a+c", "a") == "ad 0"
+  expect pick("abcd", 1, "a-b c-b a+c", :possible_for(seat_of('a'))) == "ad 0"
 }
 
 type Liar = always_passes | always_fails | shields_the_faulty | tosses_a_coin
@@ -43,7 +41,7 @@ fn investigate(
   is_done: fn(Evidence) -> Bool,
 ) -> Evidence {
   var known = evidence_of("abcdefghijkl", fault_limit, ""), rng = random.new(seed)
-  while not is_done(known) and plan(known, known.boards) is :run(test, _) {
+  while not is_done(known) and plan(known, Wiring {}, :possible) is :run(test, _) {
     passes = if not faulty.has(test.tester) {
       not faulty.has(test.subject)
     } else {

@@ -116,7 +116,7 @@ fn subjects_of(bench: Bench, tester: Seat) -> List<Seat> {
 }
 
 pub fn suggestion(bench: Bench) -> Text {
-  claim match planning.plan(bench.evidence(), bench.evidence().boards) {
+  claim match planning.plan(bench.evidence(), bench.wiring, :possible) {
     :run(test, count) => bench.boards.get(test.tester) is some(tester)
       and bench.boards.get(test.subject) is some(subject)
       and result == "OK {tester.name} {subject.name} {count}"
@@ -124,8 +124,7 @@ pub fn suggestion(bench: Bench) -> Text {
     :unexplained => result == "UNEXPLAINED {bench.fault_limit}"
   }
 
-  evidence = bench.evidence()
-  match planning.plan(evidence, evidence.boards) {
+  match planning.plan(bench.evidence(), bench.wiring, :possible) {
     :run(test, count) => "OK {bench.name_at(test.tester)} {bench.name_at(test.subject)} {count}"
     :nothing_useful => "NONE"
     :unexplained => unexplained(bench)

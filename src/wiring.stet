@@ -6,3 +6,12 @@ pub type Mode = all | listed
 
 // A wire goes one way, so it's listed as the test that can run along it.
 pub data Wiring { mode: Mode = :all, wires: Set<Test> = Set() }
+
+pub fn Wiring.allows(self, test: Test) -> Bool {
+  claim result == match @mode {
+    :all => true
+    :listed => @wires.has(test)
+  }
+
+  @mode is :all or @wires.has(test)
+}
