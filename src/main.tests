@@ -891,6 +891,7 @@ test "boards test only along listed wires, and a verdict outlasts its wire" {
     status = send("owner", "STATUS")
     expect status == "OK 5\nlimit 1\nexplanations 2\ncleared bo\ncondemned\nuncertain ada cy"
     expect send("owner", "SUGGEST") == "NONE"
+    expect send("owner", "SUGGEST WIRE") == "OK bo ada 1"
 
     command(["CUT ada cy"])
     expect send("owner", "STATUS") == status
@@ -910,6 +911,7 @@ test "a ticket whose test was ever impossible is gone for good, even after a cra
   with_three_boards(() => {
     expect send("ada", "NEXT") == "TEST 1 bo"
     expect send("bo", "NEXT") == "TEST 2 ada"
+    expect send("owner", "SUGGEST WIRE") == "NONE"
     command(["CUT ada bo"])
     expect send("ada", "NEXT") == "TEST 1 bo"
     command(["WIRE bo ada", "WIRING LISTED", "WIRE ada bo"])
@@ -968,6 +970,16 @@ test "a wire stays until it's cut, or one of its boards is removed" {
   })
 }
 
+test "while no explanation fits, no wire is suggested, but the wiring can be asked about" {
+  with_three_boards(() => {
+    expect send("ada", "NEXT") == "TEST 1 bo"
+    expect send("ada", "REPORT 1 FAIL") == "OK"
+    command(["LIMIT 0"])
+    expect send("owner", "SUGGEST WIRE") == "UNEXPLAINED 0"
+    expect wires() == no_wires
+  })
+}
+
 test "wires are listed in order of name" {
   with_server(() => {
     expect wires() == "OK 1/wiring all"
@@ -981,7 +993,8 @@ test "a wiring command that's rejected changes nothing, and the connection carri
   with_three_boards(() => {
     for request in [
       "WIRE", "WIRE ada", "WIRE dee", "WIRE ada bo ada", "WIRE dee BO", "CUT", "CUT ada",
-      "CUT ADA dee", "CUT dee dee", "WIRES ada", "WIRING", "WIRING listed", "WIRING LISTED ada",
+      "CUT ADA dee", "CUT dee dee", "WIRES ada", "SUGGEST WIRE ada", "SUGGEST ada", "WIRING",
+      "WIRING listed", "WIRING LISTED ada",
     ] {
       expect send("owner", request) == "ERR bad"
     }
@@ -996,7 +1009,8 @@ test "a wiring command that's rejected changes nothing, and the connection carri
 
 test "a board can't change the wiring, or ask about it" {
   with_three_boards(() => {
-    expect send("ada", each("WIRE ada bo", "CUT ada bo", "WIRING LISTED", "WIRES")) == "ERR unknown"
+    expect send("ada", each("WIRE ada bo", "CUT ada bo", "WIRING LISTED", "WIRES", "SUGGEST WIRE"))
+      == "ERR unknown"
     expect wires() == no_wires
   })
 }
@@ -1169,7 +1183,7 @@ test "through every command and crashes between them, each reply is the model's"
 
     for _ in 0..70 {
       session.take_a_step()
-      for question in ["STATUS", "EXPLAIN", "SUGGEST", "VERDICTS", "WIRES"] {
+      for question in ["STATUS", "EXPLAIN", "SUGGEST", "SUGGEST WIRE", "VERDICTS", "WIRES"] {
         session.ask_as_owner(question)
       }
     }

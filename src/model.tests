@@ -24,11 +24,12 @@ pub fn Model.holder_of(self, key: Str) -> Text? {
 // Checks the reply to one of the owner's requests, and makes any change that it asked for.
 pub fn Model.check_owner(edit self, request: Str, reply: Str) {
   match request.words().list() {
-    ["STATUS" | "EXPLAIN" | "SUGGEST"] if @explanations().is_empty() =>
+    ["STATUS" | "EXPLAIN" | "SUGGEST"] | ["SUGGEST", "WIRE"] if @explanations().is_empty() =>
       expect reply == "UNEXPLAINED {@limit}"
     ["STATUS"] => expect reply == @status()
     ["EXPLAIN"] => @check_explanations(reply)
-    ["SUGGEST"] => @check_suggestion(reply)
+    ["SUGGEST"] => @check_suggestion(reply, are_possible: true)
+    ["SUGGEST", "WIRE"] => @check_suggestion(reply, are_possible: false)
     ["VERDICTS"] => expect reply == listing(@said.map(each => each.line()))
     ["ADD", name, key] => expect reply == @add(name, key)
     ["REPLACE", name, key] => expect reply == @replace(name, key)
@@ -155,14 +156,14 @@ fn Model.check_explanations(self, reply: Str) {
 }
 
 // Returns the useful tests that tie for best, each with the number that it's sure to rule out.
-fn Model.best_tests(self, testers: [Text]) -> List<(Pair, Int)> {
+fn Model.best_tests(self, testers: [Text], are_possible: Bool) -> List<(Pair, Int)> {
   sets = @explanations()
   var ranked = List<(Pair, (Int, Int, Int))>()
   for tester in testers {
     trusting = sets.filter(set => not set.has(tester))
     for subject in @keys.keys() {
       pair = Pair { tester, subject }
-      if not @is_possible(pair) { continue }
+      if @is_possible(pair) != are_possible { continue }
       if trusting.is_empty() or tester == subject or @said.any(each => each.pair == pair) {
         continue
       }
@@ -178,13 +179,14 @@ fn Model.best_tests(self, testers: [Text]) -> List<(Pair, Int)> {
     .map(((pair, rank)) => (pair, rank.0))
 }
 
-fn Model.check_suggestion(self, reply: Str) {
-  best = @best_tests(@keys.keys()).map(((pair, count)) => "OK {pair.tester} {pair.subject} {count}")
+fn Model.check_suggestion(self, reply: Str, are_possible: Bool) {
+  best = @best_tests(@keys.keys(), are_possible)
+    .map(((pair, count)) => "OK {pair.tester} {pair.subject} {count}")
   expect if best.is_empty() { reply == "NONE" } else { best.has(reply) }
 }
 
 fn Model.check_next(edit self, name: Str, reply: Str) {
-  best = @best_tests([name]).map(((pair, _)) => pair)
+  best = @best_tests([name], are_possible: true).map(((pair, _)) => pair)
   expect (reply == "WAIT") == best.is_empty()
   if best.is_empty() { return }
 

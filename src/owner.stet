@@ -95,7 +95,8 @@ fn answer(bench: Bench, words: [Str]) -> Text {
     ["EXPLAIN", word]
       if word.parse_digits(10) is some(number) and Size.of(number) is some(skipped) =>
         succeeds and result == reports.explanations(bench, skipped)
-    ["SUGGEST"] => succeeds and result == reports.suggestion(bench)
+    ["SUGGEST"] => succeeds and result == reports.suggestion(bench, :possible)
+    ["SUGGEST", "WIRE"] => succeeds and result == reports.suggestion(bench, :impossible)
     ["VERDICTS"] => succeeds and result == reports.verdicts(bench)
     ["WIRES"] => succeeds and result == reports.wires(bench)
     else => fails :bad
@@ -105,7 +106,8 @@ fn answer(bench: Bench, words: [Str]) -> Text {
     ["STATUS"] => reports.status(bench)
     ["EXPLAIN"] => reports.explanations(bench, 0)
     ["EXPLAIN", skipped] => reports.explanations(bench, parse_size(skipped))
-    ["SUGGEST"] => reports.suggestion(bench)
+    ["SUGGEST"] => reports.suggestion(bench, :possible)
+    ["SUGGEST", "WIRE"] => reports.suggestion(bench, :impossible)
     ["VERDICTS"] => reports.verdicts(bench)
     ["WIRES"] => reports.wires(bench)
     else => fail Rejection.bad

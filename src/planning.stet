@@ -9,12 +9,13 @@ import ./seats { Seat, SeatSet }
 import ./wiring { Wiring }
 
 // The tests to pick from.
-pub type Scope = possible | possible_for(tester: Seat)
+pub type Scope = possible | possible_for(tester: Seat) | impossible
 
 fn Scope.has(self, test: Test, wiring: Wiring) -> Bool {
   match self {
     :possible => wiring.allows(test)
     :possible_for(tester) => test.tester == tester and wiring.allows(test)
+    :impossible => not wiring.allows(test)
   }
 }
 
@@ -143,7 +144,8 @@ fn Forecast.merit(self, verdicts: [Verdict]) -> (Int, Int, Int) {
 // ## The terms of the claims
 
 spec fn is_in_scope(test: Test, wiring: Wiring, scope: Scope) -> Bool {
-  wiring.allows(test) and if scope is :possible_for(tester) { test.tester == tester }
+  wiring.allows(test) == (scope is not :impossible)
+    and if scope is :possible_for(tester) { test.tester == tester }
 }
 
 spec fn rules_out(test: Test, outcome: Outcome, faulty: SeatSet) -> Bool {

@@ -115,8 +115,8 @@ fn subjects_of(bench: Bench, tester: Seat) -> List<Seat> {
   bench.boards.keys().filter(subject => bench.wiring.wires.has(Test { tester, subject }))
 }
 
-pub fn suggestion(bench: Bench) -> Text {
-  claim match planning.plan(bench.evidence(), bench.wiring, :possible) {
+pub fn suggestion(bench: Bench, scope: planning.Scope) -> Text {
+  claim match planning.plan(bench.evidence(), bench.wiring, scope) {
     :run(test, count) => bench.boards.get(test.tester) is some(tester)
       and bench.boards.get(test.subject) is some(subject)
       and result == "OK {tester.name} {subject.name} {count}"
@@ -124,7 +124,7 @@ pub fn suggestion(bench: Bench) -> Text {
     :unexplained => result == "UNEXPLAINED {bench.fault_limit}"
   }
 
-  match planning.plan(bench.evidence(), bench.wiring, :possible) {
+  match planning.plan(bench.evidence(), bench.wiring, scope) {
     :run(test, count) => "OK {bench.name_at(test.tester)} {bench.name_at(test.subject)} {count}"
     :nothing_useful => "NONE"
     :unexplained => unexplained(bench)
