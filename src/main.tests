@@ -938,6 +938,7 @@ test "a ring of twelve finds two broken neighbors, whether they lie or never cal
     for name in names { add_board(name) }
     neighbors = List.filled_by(12, at => "{names[(at + 1) % 12]} {names[(at + 11) % 12]}")
     for at, name in names { command(["WIRE {name} {neighbors[at]}"]) }
+    expect send("owner", "TOLERANCE") == "TOLERATES 2"
 
     _ = tasks.map_index(12, at => run_tests(names[at], subject => {
       expect neighbors[at].words().has(subject)
@@ -976,6 +977,7 @@ test "while no explanation fits, no wire is suggested, but the wiring can be ask
     expect send("ada", "REPORT 1 FAIL") == "OK"
     command(["LIMIT 0"])
     expect send("owner", "SUGGEST WIRE") == "UNEXPLAINED 0"
+    expect send("owner", "TOLERANCE") == "TOLERATES 1"
     expect wires() == no_wires
   })
 }
@@ -993,8 +995,8 @@ test "a wiring command that's rejected changes nothing, and the connection carri
   with_three_boards(() => {
     for request in [
       "WIRE", "WIRE ada", "WIRE dee", "WIRE ada bo ada", "WIRE dee BO", "CUT", "CUT ada",
-      "CUT ADA dee", "CUT dee dee", "WIRES ada", "SUGGEST WIRE ada", "SUGGEST ada", "WIRING",
-      "WIRING listed", "WIRING LISTED ada",
+      "CUT ADA dee", "CUT dee dee", "WIRES ada", "SUGGEST WIRE ada", "SUGGEST ada", "TOLERANCE 2",
+      "WIRING", "WIRING listed", "WIRING LISTED ada",
     ] {
       expect send("owner", request) == "ERR bad"
     }
@@ -1009,8 +1011,9 @@ test "a wiring command that's rejected changes nothing, and the connection carri
 
 test "a board can't change the wiring, or ask about it" {
   with_three_boards(() => {
-    expect send("ada", each("WIRE ada bo", "CUT ada bo", "WIRING LISTED", "WIRES", "SUGGEST WIRE"))
-      == "ERR unknown"
+    request =
+      each("WIRE ada bo", "CUT ada bo", "WIRING LISTED", "WIRES", "SUGGEST WIRE", "TOLERANCE")
+    expect send("ada", request) == "ERR unknown"
     expect wires() == no_wires
   })
 }
@@ -1183,7 +1186,9 @@ test "through every command and crashes between them, each reply is the model's"
 
     for _ in 0..70 {
       session.take_a_step()
-      for question in ["STATUS", "EXPLAIN", "SUGGEST", "SUGGEST WIRE", "VERDICTS", "WIRES"] {
+      for question in [
+        "STATUS", "EXPLAIN", "SUGGEST", "SUGGEST WIRE", "VERDICTS", "WIRES", "TOLERANCE",
+      ] {
         session.ask_as_owner(question)
       }
     }

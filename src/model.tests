@@ -45,6 +45,7 @@ pub fn Model.check_owner(edit self, request: Str, reply: Str) {
     }
     ["WIRE" | "CUT", ..] => expect reply == @edit_wires(request.words().list())
     ["WIRES"] => expect reply == @wiring()
+    ["TOLERANCE"] => expect reply == "TOLERATES {@tolerance()}"
     ["WIRING", mode] => {
       expect reply == "OK"
       @mode = mode.lower_ascii()
@@ -124,10 +125,36 @@ fn Model.report(edit self, name: Str, ticket: Int, is_failure: Bool) -> Text {
   "OK"
 }
 
-fn Model.explanations(self) -> List<List<Text>> {
+fn Model.every_set(self) -> List<List<Text>> {
   var sets: List<List<Text>> = [[]]
   for name in @keys.keys() { sets += sets.map(set => set + [name]) }
-  sets.filter(set => {
+  sets
+}
+
+fn Model.tolerance(self) -> Int {
+  sets = @every_set()
+  var most = 5
+  for at, one in sets {
+    for other in sets[..at] {
+      if @could_both_fit(one, other) { most = min(most, max(one.size, other.size) - 1) }
+    }
+  }
+
+  most
+}
+
+// A tester that's broken in either set can say whatever the other set needs.
+fn Model.could_both_fit(self, one: [Text], other: [Text]) -> Bool {
+  names = @keys.keys()
+  names.all(tester => {
+    one.has(tester) or other.has(tester) or names.all(subject => {
+      one.has(subject) == other.has(subject) or not @is_possible(Pair { tester, subject })
+    })
+  })
+}
+
+fn Model.explanations(self) -> List<List<Text>> {
+  @every_set().filter(set => {
     set.size <= @limit
       and @said.all(
         each => set.has(each.pair.tester) or each.is_failure == set.has(each.pair.subject)

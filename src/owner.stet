@@ -31,7 +31,7 @@ pub fn respond(words: [Str]) -> Text {
       state.change(bench => make_change(edit bench, words))
       "OK"
     }
-    ["STATUS" | "EXPLAIN" | "SUGGEST" | "VERDICTS" | "WIRES", ..] =>
+    ["STATUS" | "EXPLAIN" | "SUGGEST" | "VERDICTS" | "WIRES" | "TOLERANCE", ..] =>
       state.query(bench => answer(bench, words))
     else => fail Rejection.unknown
   }
@@ -42,7 +42,7 @@ spec fn asks_for_change(words: [Str]) -> Bool {
 }
 
 spec fn asks_question(words: [Str]) -> Bool {
-  words is ["STATUS" | "EXPLAIN" | "SUGGEST" | "VERDICTS" | "WIRES", ..]
+  words is ["STATUS" | "EXPLAIN" | "SUGGEST" | "VERDICTS" | "WIRES" | "TOLERANCE", ..]
 }
 
 fn make_change(edit bench: Bench, words: [Str]) {
@@ -99,6 +99,7 @@ fn answer(bench: Bench, words: [Str]) -> Text {
     ["SUGGEST", "WIRE"] => succeeds and result == reports.suggestion(bench, :impossible)
     ["VERDICTS"] => succeeds and result == reports.verdicts(bench)
     ["WIRES"] => succeeds and result == reports.wires(bench)
+    ["TOLERANCE"] => succeeds and result == reports.tolerated_faults(bench)
     else => fails :bad
   }
 
@@ -110,6 +111,7 @@ fn answer(bench: Bench, words: [Str]) -> Text {
     ["SUGGEST", "WIRE"] => reports.suggestion(bench, :impossible)
     ["VERDICTS"] => reports.verdicts(bench)
     ["WIRES"] => reports.wires(bench)
+    ["TOLERANCE"] => reports.tolerated_faults(bench)
     else => fail Rejection.bad
   }
 }

@@ -93,7 +93,7 @@ fn new_tests(evidence: Evidence, wiring: Wiring, scope: Scope) -> List<Test> {
     .filter(test => scope.has(test, wiring) and is_new(test, evidence))
 }
 
-fn every_pair(seats: [Seat]) -> List<Test> {
+pub fn every_pair(seats: [Seat]) -> List<Test> {
   claim every test: Test {
     result.has(test) == (seats.has(test.tester) and seats.has(test.subject))
   }

@@ -4,6 +4,7 @@ import ./diagnosis { diagnose }
 import ./evidence { Evidence, Test, Verdict }
 import ./planning
 import ./seats { Seat, SeatSet }
+import ./tolerance { tolerance_of }
 
 const explanations_per_page = 100
 
@@ -129,6 +130,12 @@ pub fn suggestion(bench: Bench, scope: planning.Scope) -> Text {
     :nothing_useful => "NONE"
     :unexplained => unexplained(bench)
   }
+}
+
+pub fn tolerated_faults(bench: Bench) -> Text {
+  claim result == "TOLERATES {tolerance_of(bench.evidence().boards, bench.wiring)}"
+
+  "TOLERATES {tolerance_of(bench.evidence().boards, bench.wiring)}"
 }
 
 fn unexplained(bench: Bench) -> Text { "UNEXPLAINED {bench.fault_limit}" }
