@@ -1018,6 +1018,95 @@ test "a board can't change the wiring, or ask about it" {
   })
 }
 
+test "on any wiring, as many faults as it tolerates are all found" (seed: u64) {
+  with_server(() => {
+    var rng = random.new(seed), names = List.filled_by(3 + rng.below(5), number => "b{number}")
+    command(["WIRING LISTED"])
+    for name in names { add_board(name) }
+    for name in names {
+      subjects = names.filter(other => other != name and rng.below(4) > 0)
+      if not subjects.is_empty() { command(["WIRE {name} {subjects.join(" ")}"]) }
+    }
+
+    reply = send("owner", "TOLERANCE")
+    limit = reply.strip_prefix("TOLERATES ")?.to_int() else panic("the reply was {reply}")
+    command(["LIMIT {limit}"])
+    rng.shuffle(edit names)
+    broken = names[..limit].sorted()
+
+    // A broken board either never calls, or tosses a coin.
+    for name in names.sorted() {
+      if not broken.has(name) {
+        run_tests(name, subject => not broken.has(subject))
+      } else if rng.below(2) == 0 {
+        run_tests(name, _ => rng.below(2) == 0)
+      }
+    }
+
+    status = send("owner", "STATUS")
+    expect status.lines()[4] == "condemned {broken.join(" ")}".trim_end()
+    expect status.lines()[5] == "uncertain"
+  })
+}
+
+// Gives ada ticket 1, to test bo. Returns a request that would leave no test possible.
+fn prepare_each_cut() -> Text {
+  expect send("ada", "NEXT") == "TEST 1 bo"
+  if each(true, false) { return "WIRING LISTED" }
+  command(["WIRE ada bo cy", "WIRING LISTED"])
+  "CUT ada bo cy"
+}
+
+test "boards that race with a cut keep a confirmed verdict, and no ticket" {
+  with_three_boards(() => {
+    cut = prepare_each_cut()
+    expect send("ada again", "BOARD {key_of("ada")}") == "OK"
+    (reported, next, was_cut) = simulate(
+      only: [],
+      () => tasks.all(
+        () => send("ada", "REPORT 1 FAIL"),
+        () => send("ada again", "NEXT"),
+        () => send("owner", cut),
+      ),
+    )
+    expect was_cut == "OK" and next is "TEST 1 bo" | "TEST 2 cy" | "WAIT"
+    for ticket in 1..=2 { expect send("ada", "REPORT {ticket} PASS") == "ERR stale" }
+    expect send("ada", "NEXT") == "WAIT"
+    expect "{reported}/{send("owner", "VERDICTS")}" is "OK/OK 1\nada failed bo" | "ERR stale/OK 0"
+  })
+}
+
+test "whatever fails, a test and its ticket go together, and a confirmed cut is kept" {
+  with_three_boards(() => {
+    cut = prepare_each_cut()
+    before = wires()
+    reply = simulate(() => send("owner", cut))
+
+    cut_the_power()
+    expect send("ada again", "BOARD {key_of("ada")}") == "OK"
+    found = "{wires("after")}/{send("ada again", "REPORT 1 FAIL")}"
+    expect found == "OK 4/wiring listed/ada tests/bo tests/cy tests/ERR stale"
+      or (found == "{before}/OK" and reply != "OK")
+  })
+}
+
+// A repeat has nothing to change, but still mustn't be confirmed before the wires are on disk.
+test "whatever fails, wires are listed all together or not at all, and confirmed ones are kept" {
+  with_three_boards(() => {
+    is_repeated = each(false, true)
+    reply = simulate(() => send("owner", "WIRE ada bo cy"))
+    if is_repeated {
+      sign_in_owner("again")
+      expect send("again", "WIRE ada bo cy") == "OK"
+    }
+
+    cut_the_power()
+    found = wires("after")
+    expect found == "OK 4/wiring all/ada tests bo cy/bo tests/cy tests"
+      or (found == no_wires and reply != "OK" and not is_repeated)
+  })
+}
+
 // The last server that had no wiring saved this. On the bench of three, ada has failed bo under
 // ticket 1, and cy holds ticket 2, to test ada.
 const saved_before_wiring = embed "../test/before_wiring/"

@@ -91,6 +91,48 @@ fn try_a_full_bench(port: net.Port) {
   if owner.listing("VERDICTS").any(line => line.contains(name_of(31))) { panic("a verdict stayed") }
 }
 
+// Lists or cuts the wires from each board to those that are this many places further around.
+fn Client.edit_ring(edit self, command: Str, steps: [Int]) {
+  for board in 0..board_count {
+    // Six of these names fill a request.
+    for some_steps in steps.chunks(6) {
+      subjects = some_steps.map(step => name_of((board + step) % board_count))
+      @command("{command} {name_of(board)} {subjects.join(" ")}")
+    }
+  }
+}
+
+fn Client.check_tolerance(edit self, expected: Int) {
+  started = Clock.monotonic()
+  check(@ask("TOLERANCE"), "TOLERATES {expected}")
+  if Clock.monotonic() - started >= 2s { panic("TOLERANCE took two seconds or more") }
+}
+
+fn try_a_full_bench_with_wires(port: net.Port) {
+  var owner = sign_in(port, "OWNER {owner_token}")
+  owner.command("RETEST")
+  owner.command("WIRING LISTED")
+  check(owner.ask("SUGGEST WIRE"), first_suggestion)
+  owner.check_tolerance(0)
+
+  steps = List.filled_by(board_count - 1, at => at + 1)
+  owner.edit_ring("WIRE", steps)
+  check(owner.listing("WIRES")[1], "{name_of(0)} tests {steps.map(name_of).join(" ")}")
+  owner.check_tolerance(5)
+
+  // This leaves each board testing the next five.
+  owner.edit_ring("CUT", steps[5..])
+  owner.check_tolerance(5)
+  _ = tasks.map_index(board_count, board => work(port, board))
+  status = owner.listing("STATUS")
+  check(status[3], "condemned {faulty.map(name_of).join(" ")}")
+  check(status[4], "uncertain")
+
+  owner.edit_ring("CUT", [5])
+  owner.check_tolerance(4)
+  owner.command("WIRING ALL")
+}
+
 // A connection that the server has ended keeps its slot for a while if its client goes on sending,
 // which a scene's clients never do.
 fn try_a_board_that_ignores_goodbyes(port: net.Port, key: Str) {
@@ -148,6 +190,7 @@ fn main() {
   if Exec.stream(server, :output)?.next() is none { panic("the server didn't start") }
 
   try_a_full_bench(port)
+  try_a_full_bench_with_wires(port)
   try_a_board_that_ignores_goodbyes(port, key_of(3))
   try_a_board_that_ignores_goodbyes(port, "a-key-that-no-board-has")
   try_a_shutdown_during_questions(port, server)
