@@ -3,27 +3,38 @@
 // A test tells two sets of faults apart if its tester is healthy in both, and its subject is faulty
 // in just one. If no possible test does, the two *look alike*: the broken boards can report so that
 // both fit. So the wiring tolerates a limit unless two sets within it look alike.
+part tolerance_proof
+
 import ./evidence { FaultLimit, Test }
 import ./planning { every_pair }
-import ./seats { SeatSet }
+import ./seats { Seat, SeatSet }
 import ./wiring { Wiring }
 
 // Two sets of boards that might be the faulty ones.
 data Rivals { one: SeatSet = SeatSet {}, other: SeatSet = SeatSet {} }
 
 pub fn tolerance_of(boards: SeatSet, wiring: Wiring) -> FaultLimit {
-  seats = boards.seats()
-  tests = every_pair(seats).filter(test => wiring.allows(test))
-  for limit in 1..=5 {
-    // Two different sets disagree about some board, so start from each in turn.
-    if seats.any(
-      seat => look_alikes(tests, limit, Rivals { one: SeatSet {}.plus(seat) }) is not none
-    ) {
-      return limit - 1
-    }
+  claim tolerates(boards, wiring, result)
+  claim result == 5 or not tolerates(boards, wiring, result + 1)
+
+  for limit in 0..5 {
+    invariant tolerates(boards, wiring, limit)
+
+    if has_look_alikes(boards, wiring, limit + 1) { return limit }
   }
 
   5
+}
+
+fn has_look_alikes(boards: SeatSet, wiring: Wiring, limit: FaultLimit) -> Bool {
+  claim result == not tolerates(boards, wiring, limit)
+
+  seats = boards.seats()
+  tests = every_pair(seats).filter(test => wiring.allows(test))
+  proof every_start_is_tried(boards, wiring, tests, limit)
+
+  // Two different sets disagree about some board, so start from each in turn.
+  seats.any(seat => look_alikes(tests, limit, Rivals { one: SeatSet {}.plus(seat) }) is not none)
 }
 
 // Adds boards to `start` until no test tells its sets apart, if that can be done within the limit.
@@ -31,9 +42,33 @@ pub fn tolerance_of(boards: SeatSet, wiring: Wiring) -> FaultLimit {
 // The only way to discount a test is to make its tester faulty, in one set or both. Each step uses
 // up some of the limit, so there are a few thousand at most, however many boards there are.
 fn look_alikes(tests: [Test], limit: FaultLimit, start: Rivals) -> Rivals? {
+  claim if result is some(found) {
+    found.complete(start, tests, limit) and every seat: Seat {
+      if found.blame(seat) {
+        start.blame(seat) or any test in tests { test.tester == seat }
+      }
+    }
+  } else {
+    every rivals: Rivals { not rivals.complete(start, tests, limit) }
+  }
+
+  claim terminates
+  decreases 64 - start.one.size() - start.other.size()
+
+  proof completing_only_adds(start, tests, limit)
   if start.one.size() > limit or start.other.size() > limit { return none }
   telling = tests.first_where(test => start.are_told_apart_by(test)) else return start
   (one, other) = (start.one.plus(telling.tester), start.other.plus(telling.tester))
+  proof one_more(start.one, telling.tester)
+  proof one_more(start.other, telling.tester)
+  prove every rivals: Rivals {
+    if rivals.complete(start, tests, limit) {
+      rivals.complete(Rivals { ..start, one }, tests, limit)
+        or rivals.complete(Rivals { ..start, other }, tests, limit)
+        or rivals.complete(Rivals { one, other }, tests, limit)
+    }
+  }
+
   look_alikes(tests, limit, Rivals { ..start, one })
     else look_alikes(tests, limit, Rivals { ..start, other })
     else look_alikes(tests, limit, Rivals { one, other })
@@ -43,4 +78,36 @@ fn Rivals.are_told_apart_by(self, test: Test) -> Bool {
   @one.has(test.subject) != @other.has(test.subject)
     and not @one.has(test.tester)
     and not @other.has(test.tester)
+}
+
+// ## The terms of the claims
+
+// Whether any two sets of boards within the limit are told apart by some possible test.
+pub spec fn tolerates(boards: SeatSet, wiring: Wiring, limit: Int) -> Bool {
+  every rivals: Rivals {
+    if rivals.are_among(boards) and rivals.are_within(limit) and rivals.look_alike(boards, wiring) {
+      rivals.one == rivals.other
+    }
+  }
+}
+
+pub spec fn is_possible(test: Test, boards: SeatSet, wiring: Wiring) -> Bool {
+  boards.has(test.tester)
+    and boards.has(test.subject)
+    and test.tester != test.subject
+    and wiring.allows(test)
+}
+
+spec fn Rivals.look_alike(self, boards: SeatSet, wiring: Wiring) -> Bool {
+  every test: Test {
+    not (is_possible(test, boards, wiring) and @are_told_apart_by(test))
+  }
+}
+
+spec fn Rivals.are_among(self, boards: SeatSet) -> Bool {
+  @one.is_subset_of(boards) and @other.is_subset_of(boards)
+}
+
+spec fn Rivals.are_within(self, limit: Int) -> Bool {
+  @one.size() <= limit and @other.size() <= limit
 }
