@@ -210,7 +210,8 @@ pub fn Bench.start_round(edit self) {
 // Returns the ticket for a test. A test that was handed out before keeps its ticket, so a board
 // that asks over and over can't fill the bench.
 pub fn Bench.assign(edit self, test: Test) -> Ticket {
-  require @boards.has(test.tester), @boards.has(test.subject), @wiring.allows(test)
+  require @boards.has(test.tester), @boards.has(test.subject)
+  proved require @wiring.allows(test)
   claim @has_assigned(old self, result, test)
 
   for ticket, assigned in @assignments {

@@ -1,11 +1,13 @@
 // The commands of a board. README.md lists them.
 import ./bench { Bench, Ticket }
 import ./board_keys { KeyHash }
-import ./evidence { Outcome }
+import ./diagnosis { diagnose }
+import ./evidence { Outcome, Test }
 import ./planning
 import ./rejection { Rejection }
-import ./seats { Seat }
+import ./seats { Seat, SeatSet }
 import ./state
+import ./tolerance { tolerance_of }
 
 // Carries out a request, and returns the reply.
 pub fn respond(key: KeyHash, words: [Str]) -> Text {
@@ -80,6 +82,30 @@ fn next_test(edit bench: Bench, tester: Seat) -> Text {
     :run(test, _) => "TEST {bench.assign(test)} {bench.name_at(test.subject)}"
     :nothing_useful | :unexplained => "WAIT"
   }
+}
+
+// If the wiring tolerates the limit, and every healthy board is told to wait, nobody is uncertain.
+pub proof fn waiting_means_settled(bench: Bench, broken: SeatSet) {
+  require bench.fault_limit <= tolerance_of(bench.evidence().boards, bench.wiring)
+  require bench.evidence().is_explained_by(broken)
+  require every seat, _ in bench.boards {
+    broken.has(seat) or was_given_best_test(seat, bench, bench, "WAIT")
+  }
+
+  claim diagnose(bench.evidence()) is some(found) and found.uncertain.is_empty()
+
+  prove every test: Test {
+    if tolerance.is_possible(test, bench.evidence().boards, bench.wiring)
+        and not broken.has(test.tester) {
+      any verdict in bench.verdicts { verdict.test == test }
+    }
+  } by {
+    prove was_given_best_test(test.tester, bench, bench, "WAIT")
+    prove planning.plan(bench.evidence(), bench.wiring, :possible_for(test.tester))
+      is not :run(_, _)
+  }
+
+  tolerance.tolerance_is_enough(bench.evidence(), bench.wiring, broken)
 }
 
 // ## The terms of the claims

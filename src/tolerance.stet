@@ -5,7 +5,7 @@
 // both fit. So the wiring tolerates a limit unless two sets within it look alike.
 part tolerance_proof
 
-import ./evidence { FaultLimit, Test }
+import ./evidence { Evidence, FaultLimit, Test, Verdict }
 import ./planning { every_pair }
 import ./seats { Seat, SeatSet }
 import ./wiring { Wiring }
@@ -80,6 +80,44 @@ fn Rivals.are_told_apart_by(self, test: Test) -> Bool {
     and not @other.has(test.tester)
 }
 
+// ## What the tolerance promises
+
+// Within the tolerance, once the healthy boards have run every test that they can, the truth is the
+// only explanation. It doesn't matter what the broken ones reported, if anything.
+pub proof fn tolerance_is_enough(evidence: Evidence, wiring: Wiring, broken: SeatSet) {
+  require evidence.fault_limit <= tolerance_of(evidence.boards, wiring)
+  require evidence.is_explained_by(broken)
+  require every test: Test {
+    if is_possible(test, evidence.boards, wiring) and not broken.has(test.tester) {
+      any verdict in evidence.verdicts { verdict.test == test }
+    }
+  }
+
+  claim every faulty: SeatSet {
+    if evidence.is_explained_by(faulty) { faulty == broken }
+  } by {
+    prove Rivals { one: faulty, other: broken }.look_alike(evidence.boards, wiring)
+  }
+}
+
+// Above the tolerance, there are two different sets of faults within the limit such that every
+// possible test has an outcome which fits both.
+pub proof fn no_more_is_tolerated(boards: SeatSet, wiring: Wiring, limit: FaultLimit) {
+  require limit > tolerance_of(boards, wiring)
+
+  claim any rivals: Rivals {
+    rivals.one != rivals.other
+      and rivals.are_among(boards)
+      and rivals.are_within(limit)
+      and every test: Test {
+        if is_possible(test, boards, wiring) {
+          rivals.both_fit(Verdict { test, outcome: :passed })
+            or rivals.both_fit(Verdict { test, outcome: :failed })
+        }
+      }
+  }
+}
+
 // ## The terms of the claims
 
 // Whether any two sets of boards within the limit are told apart by some possible test.
@@ -102,6 +140,10 @@ spec fn Rivals.look_alike(self, boards: SeatSet, wiring: Wiring) -> Bool {
   every test: Test {
     not (is_possible(test, boards, wiring) and @are_told_apart_by(test))
   }
+}
+
+spec fn Rivals.both_fit(self, verdict: Verdict) -> Bool {
+  verdict.fits(@one) and verdict.fits(@other)
 }
 
 spec fn Rivals.are_among(self, boards: SeatSet) -> Bool {
