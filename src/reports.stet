@@ -4,7 +4,7 @@ import ./diagnosis { diagnose }
 import ./evidence { Evidence, Test, Verdict }
 import ./planning
 import ./seats { Seat, SeatSet }
-import ./tolerance { tolerance_of }
+import ./tolerance { tolerance_of, tolerates }
 
 const explanations_per_page = 100
 
@@ -90,22 +90,29 @@ pub fn wires(bench: Bench) -> Text {
   spec seats = in_order_of_name(bench)
   claim lines[0] == "OK {seats.size + 1}" and lines.size == seats.size + 2
   claim lines[1] == if bench.wiring.mode is :all { "wiring all" } else { "wiring listed" }
-  claim every at, seat in seats { lines[at + 2] == wires_line(bench, seat) }
+  claim every at, seat in seats { states_wires(lines[at + 2], bench, seat) }
 
   mode: Text = "wiring {bench.wiring.mode.name}"
-  listing([mode] + in_order_of_name(bench).map(seat => wires_line(bench, seat)))
+  listed = [mode] + in_order_of_name(bench).map(seat => wires_line(bench, seat))
+  prove every at, seat in in_order_of_name(bench) { states_wires(listed[at + 1], bench, seat) }
+  listing(listed)
 }
 
 fn in_order_of_name(bench: Bench) -> List<Seat> {
   claim is_permutation(result, bench.boards.keys())
+  claim every at in 1..result.size { name_of(bench, result[at - 1]) <= name_of(bench, result[at]) }
 
   bench.boards.keys().sorted_by(seat => bench.name_at(seat))
 }
 
 fn wires_line(bench: Bench, tester: Seat) -> Text {
-  claim not result.has('\n')
+  claim states_wires(result, bench, tester) and not result.has('\n')
 
-  "{bench.name_at(tester)} {line_of_names(bench, "tests", subjects_of(bench, tester))}"
+  name = bench.name_at(tester)
+  subjects = line_of_names(bench, "tests", subjects_of(bench, tester))
+  proof parts_one(name, ' ')
+  proof parts_join(name, ' ', subjects)
+  "{name} {subjects}"
 }
 
 fn subjects_of(bench: Bench, tester: Seat) -> List<Seat> {
@@ -133,7 +140,12 @@ pub fn suggestion(bench: Bench, scope: planning.Scope) -> Text {
 }
 
 pub fn tolerated_faults(bench: Bench) -> Text {
-  claim result == "TOLERATES {tolerance_of(bench.evidence().boards, bench.wiring)}"
+  spec boards = bench.evidence().boards
+  claim any limit in 0..=5 {
+    result == "TOLERATES {limit}"
+      and tolerates(boards, bench.wiring, limit)
+      and (limit == 5 or not tolerates(boards, bench.wiring, limit + 1))
+  }
 
   "TOLERATES {tolerance_of(bench.evidence().boards, bench.wiring)}"
 }
@@ -203,6 +215,14 @@ spec fn is_page(reply: [u8], bench: Bench, sets: [SeatSet], skipped: Size) -> Bo
 spec fn states_verdict(line: [u8], bench: Bench, verdict: Verdict) -> Bool {
   verb = if verdict.outcome is :passed { " passed " } else { " failed " }
   line == name_of(bench, verdict.test.tester) + verb + name_of(bench, verdict.test.subject)
+}
+
+spec fn states_wires(line: [u8], bench: Bench, tester: Seat) -> Bool {
+  words = line.parts(' ')
+  words.size >= 2
+    and words[0] == name_of(bench, tester)
+    and words[1] == "tests"
+    and is_permutation(words[2..], subjects_of(bench, tester).map(seat => name_of(bench, seat)))
 }
 
 spec fn mentions(line: [u8], name: [u8]) -> Bool { line.parts(' ')[1..].has(name) }
