@@ -15,7 +15,7 @@ pub spec fn Bench.can_replace(self, board: Board) -> Bool {
     and every _, other in @boards { other.name == board.name or other.key != board.key }
 }
 
-// The same goes for cutting.
+// Whether these wires may be listed or cut.
 pub spec fn Bench.can_wire(self, tester: Name, subjects: [Name]) -> Bool {
   @has_board_named(tester)
     and subjects.size > 0

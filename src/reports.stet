@@ -93,9 +93,7 @@ pub fn wires(bench: Bench) -> Text {
   claim every at, seat in seats { states_wires(lines[at + 2], bench, seat) }
 
   mode: Text = "wiring {bench.wiring.mode.name}"
-  listed = [mode] + in_order_of_name(bench).map(seat => wires_line(bench, seat))
-  prove every at, seat in in_order_of_name(bench) { states_wires(listed[at + 1], bench, seat) }
-  listing(listed)
+  listing([mode] + in_order_of_name(bench).map(seat => wires_line(bench, seat)))
 }
 
 fn in_order_of_name(bench: Bench) -> List<Seat> {
@@ -108,11 +106,8 @@ fn in_order_of_name(bench: Bench) -> List<Seat> {
 fn wires_line(bench: Bench, tester: Seat) -> Text {
   claim states_wires(result, bench, tester) and not result.has('\n')
 
-  name = bench.name_at(tester)
   subjects = line_of_names(bench, "tests", subjects_of(bench, tester))
-  proof parts_one(name, ' ')
-  proof parts_join(name, ' ', subjects)
-  "{name} {subjects}"
+  "{bench.name_at(tester)} {subjects}"
 }
 
 fn subjects_of(bench: Bench, tester: Seat) -> List<Seat> {

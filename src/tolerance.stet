@@ -18,8 +18,6 @@ pub fn tolerance_of(boards: SeatSet, wiring: Wiring) -> FaultLimit {
   claim result == 5 or not tolerates(boards, wiring, result + 1)
 
   for limit in 0..5 {
-    invariant tolerates(boards, wiring, limit)
-
     if has_look_alikes(boards, wiring, limit + 1) { return limit }
   }
 
@@ -39,8 +37,8 @@ fn has_look_alikes(boards: SeatSet, wiring: Wiring, limit: FaultLimit) -> Bool {
 
 // Adds boards to `start` until no test tells its sets apart, if that can be done within the limit.
 //
-// The only way to discount a test is to make its tester faulty, in one set or both. Each step uses
-// up some of the limit, so there are a few thousand at most, however many boards there are.
+// The only way to discount a test is to make its tester faulty, in one set or both. That uses up
+// some of the limit, so a search takes a few thousand steps at most, however many boards there are.
 fn look_alikes(tests: [Test], limit: FaultLimit, start: Rivals) -> Rivals? {
   claim if result is some(found) {
     found.complete(start, tests, limit) and every seat: Seat {

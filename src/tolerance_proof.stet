@@ -22,9 +22,6 @@ proof fn one_more(set: SeatSet, seat: Seat) {
 proof fn subset_by_seats(set: SeatSet, other: SeatSet) {
   claim set.is_subset_of(other) == every seat: Seat { other.has(seat) or not set.has(seat) }
   claim if set.is_subset_of(other) { set.size() <= other.size() }
-
-  seats.bits_stand_for_seats(set, other)
-  seats.bits_stand_for_seats(other, set)
 }
 
 proof fn completing_only_adds(start: Rivals, tests: [Test], limit: Int) {
@@ -36,6 +33,7 @@ proof fn completing_only_adds(start: Rivals, tests: [Test], limit: Int) {
   }
 }
 
+// Some board starts a search that succeeds, exactly when the limit isn't tolerated.
 proof fn every_start_is_tried(boards: SeatSet, wiring: Wiring, tests: [Test], limit: Int) {
   require every test: Test {
     tests.has(test)
@@ -50,10 +48,6 @@ proof fn every_start_is_tried(boards: SeatSet, wiring: Wiring, tests: [Test], li
       }
     }
   } by {
-    subset_by_seats(rivals.one, boards)
-    subset_by_seats(rivals.other, boards)
-    prove rivals.are_among(boards)
-    prove rivals.one.has(seat) and not rivals.other.has(seat)
     prove rivals.look_alike(boards, wiring)
   }
 
@@ -75,25 +69,16 @@ proof fn every_start_is_tried(boards: SeatSet, wiring: Wiring, tests: [Test], li
       }
     }
   } by {
-    prove every test in tests { not pair.are_told_apart_by(test) }
-    prove not pair.one.is_subset_of(pair.other) or not pair.other.is_subset_of(pair.one)
     has_a_start(pair, boards, tests, limit)
     has_a_start(Rivals { one: pair.other, other: pair.one }, boards, tests, limit)
   }
 }
 
+// A search can reach this pair from any board that's in just its first set.
 proof fn has_a_start(pair: Rivals, boards: SeatSet, tests: [Test], limit: Int) {
   require pair.are_among(boards), pair.are_within(limit)
   require every test in tests { not pair.are_told_apart_by(test) }
   claim pair.one.is_subset_of(pair.other) or any seat: Seat {
     boards.has(seat) and pair.complete(Rivals { one: SeatSet {}.plus(seat) }, tests, limit)
-  }
-
-  subset_by_seats(pair.one, pair.other)
-  subset_by_seats(pair.one, boards)
-  prove every seat: Seat {
-    if pair.one.has(seat) and not pair.other.has(seat) {
-      pair.complete(Rivals { one: SeatSet {}.plus(seat) }, tests, limit)
-    }
   }
 }
