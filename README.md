@@ -6,8 +6,9 @@ knowing that a broken board may say anything.
 Boards ask it which neighbor to test, and report a pass or a failure. An *explanation* is a set of
 boards, no larger than the fault limit, such that every board outside it has told the truth. A board
 is *condemned* if it's in every explanation, *cleared* if it's in none, and otherwise *uncertain*.
-It takes more than twice as many boards as the limit to be sure of settling them all, so a dozen can
-cope with five faults.
+If every board can test every other, it takes more than twice as many boards as the limit to be sure
+of settling them all, so a dozen can cope with five faults. With fewer wires that may not be enough,
+so [tell the server your wiring](#wiring) and ask it.
 
 ## Running it
 Build it with `stet build`, make up a token for yourself (one word, of 16 to 250 bytes), and start
@@ -55,13 +56,19 @@ out.
 |-|-|
 | `ADD name key` | Adds a board, up to 32 of them. A name has 1 to 32 of `a-z`, `0-9`, `-` and `_`. The key is a secret of at least 16 bytes, which you've put in that board alone |
 | `REPLACE name key` | Discards every verdict and ticket by or about the board, and gives it this key |
-| `REMOVE name` | Discards the same, and takes the board off the bench |
+| `REMOVE name` | Discards the same, cuts every wire to or from the board, and takes it off the bench |
 | `LIMIT n` | Sets the fault limit, from 0 to 5. It starts at 3 |
-| `RETEST` | Starts a new round, by discarding every verdict and ticket. The boards, their keys, the limit and open connections stay |
+| `RETEST` | Starts a new round, by discarding every verdict and ticket. The boards, their keys, the limit, the wiring and open connections stay |
 | `STATUS` | Lists the limit, the number of explanations, and the boards that are cleared, condemned and uncertain |
 | `EXPLAIN`, `EXPLAIN skip` | Lists up to 100 explanations, the smallest first, each as `faulty` and its boards' names |
-| `SUGGEST` | Names the best test of all, as `OK tester subject n`, where n explanations are ruled out whatever it finds. Or `NONE` |
+| `SUGGEST` | Names the best possible test, as `OK tester subject n`, where n explanations are ruled out whatever it finds. Or `NONE` |
 | `VERDICTS` | Lists the verdicts, the oldest first, as in `ada failed bo` |
+| `WIRE tester subject ...` | Lists a one-way wire from the tester to each subject. If they don't fit in one request, send several |
+| `CUT tester subject ...` | Takes those wires off the list |
+| `WIRING LISTED`, `WIRING ALL` | Makes a test *possible* only along a listed wire, or makes every test possible. Either way, the list is kept and can be edited. It starts as `ALL`, with no wires |
+| `WIRES` | Lists `wiring all` or `wiring listed`, and then each board's wires in order of name, as in `ada tests bo cy` |
+| `SUGGEST WIRE` | Replies as `SUGGEST` does, with the best of the tests that aren't possible |
+| `TOLERANCE` | Replies `TOLERATES n`, the largest limit from 0 to 5 at which running every possible test is sure to leave one explanation. It doesn't depend on the verdicts or today's limit |
 
 Send `ADD` or `REPLACE` **after** the new board is wired in and running. Otherwise its neighbors may
 test the old board or an empty socket, and hold that against the new one.
@@ -73,8 +80,10 @@ have broken or been fixed since the round began, as when a cleared board misbeha
 rely on an old diagnosis. The boards then test afresh under new ticket numbers, and a report on an
 earlier ticket gets `ERR stale`. If you know which board changed, `REPLACE` is enough.
 
-When no explanation fits, `STATUS`, `EXPLAIN` and `SUGGEST` reply `UNEXPLAINED limit`. Either more
-boards are broken than the limit, so raise it, or one broke midway, so send `RETEST`.
+When no explanation fits, `STATUS`, `EXPLAIN`, `SUGGEST` and `SUGGEST WIRE` reply
+`UNEXPLAINED limit`. Either more boards are broken than the limit, so raise it, or one broke midway,
+so send `RETEST`. Or boards have failed others that they can't reach, so put the wiring right, and
+then send `RETEST`.
 
 Tests that narrow things down come first. After them (when `SUGGEST`'s n is 0), the boards go on to
 check one another, which is how a fault beyond the limit comes to light.
@@ -90,6 +99,36 @@ request may or may not have taken effect.
 At a shutdown, or a board's fifth connection, a request that's under way has a few seconds to
 finish. After that its connection is closed: a change gets no reply, and a question gets `ERR busy`.
 
+## Wiring
+If a board can't reach every other, send `WIRING LISTED` **before** you add the boards. Otherwise
+they may be sent to test boards that are out of reach, and fail them. If it's too late for that,
+list the wires, and send `WIRING LISTED` and then `RETEST`.
+
+On a new bench, this sets up a ring of five, in which each board tests both its neighbors:
+
+    say "OWNER $TOKEN" "WIRING LISTED" "LIMIT 2"
+    for name in ada bo cy di ed; do say "OWNER $TOKEN" "ADD $name $name-key-0123456789"; done
+    say "OWNER $TOKEN" "WIRE ada ed bo" "WIRE bo ada cy" "WIRE cy bo di" "WIRE di cy ed" \
+      "WIRE ed di ada" TOLERANCE                          # TOLERANCE gets TOLERATES 2
+
+**If the tolerance is below the limit,** the diagnosis is as trustworthy as ever, but boards may
+stay uncertain after every test has run. A ring like this one tolerates two faults even with a dozen
+boards, and the limit starts at 3. You can:
+- Add wires until `TOLERANCE` reaches the limit. For a limit of n, each board needs at least n
+  testers, and there must be more than 2n boards. That isn't always enough, but it is in a ring
+  where each tests the next n.
+- Lower the limit, but only if you're sure that no more boards than that are broken.
+- Test anyway. If boards stay uncertain, `SUGGEST WIRE` says where to put a jumper next.
+
+You can move jumpers in the middle of a round. Send `CUT` before you pull one, and `WIRE` after it's
+in place. When `CUT` or `WIRING LISTED` makes a test impossible, its ticket is discarded for good,
+so even a repeated report gets `ERR stale`. Its verdicts stay and still count. If it becomes
+possible again and has no verdict, it can be handed out under a new ticket. `REPLACE` keeps a
+board's wires, and a board that's added has none.
+
+A bench that was saved before there was wiring opens as `ALL`, with no wires. The older server
+refuses data that has wiring, so copy the folder first if you may want to go back.
+
 ## What's proved
 These hold for any bench and any verdicts.
 
@@ -104,21 +143,36 @@ These hold for any bench and any verdicts.
 - A board that has reported both outcomes of one test is condemned, unless no explanation fits.
 
 **The next test**
-- A test that `NEXT` or `SUGGEST` names is new and could rule out an explanation, and one is named
-  whenever there is such a test. No other is sure to rule out more. For `NEXT`, all that is among
-  the asking board's own tests. A condemned board is given none.
+- A test that `NEXT` or `SUGGEST` names is possible, is new and could rule out an explanation, and
+  one is named whenever there is such a test. No other such test is sure to rule out more. For
+  `NEXT`, all that is among the asking board's own tests. A condemned board is given none.
+- The same goes for `SUGGEST WIRE`, among the tests that aren't possible.
+
+**The wiring**
+- Only a possible test ever has a ticket, and a discarded ticket never comes back. So no report is
+  accepted on a ticket whose test has been impossible since it was handed out.
+- `WIRE` and `CUT` are accepted exactly when they name a board and one or more others, all on the
+  bench. They change just those wires, and `WIRING` just the choice of `ALL` or `LISTED`. They
+  discard exactly the tickets of impossible tests, and leave the boards, the limit and the verdicts
+  alone, and so the diagnosis too.
+- `REMOVE` cuts exactly the wires to and from its board, and no other command changes the wiring. A
+  board that's added has no wires. `WIRES` lists each board, in order of name, with just its wires.
+- `TOLERANCE` is exact. Up to that limit, running every possible test leaves the truth as the only
+  explanation. At any higher limit, there are two sets of faults that could both fit every result.
+- If the tolerance is at least the limit, no more boards are broken than the limit, the healthy ones
+  told the truth, and each of those would now get `WAIT`, then no board is uncertain.
 
 **The commands**, from a request's words to the bench that it leaves
-- Whatever a board sends, the boards and the limit stay as they were, no verdict or ticket is lost
-  or changed, and any new one belongs to the board that has its key. A request under a key that no
-  board has any longer is denied.
+- Whatever a board sends, the boards, the limit and the wiring stay as they were, no verdict or
+  ticket is lost or changed, and any new one belongs to the board that has its key. A request under
+  a key that no board has any longer is denied.
 - `NEXT` adds at most the ticket in its reply. A well-formed `REPORT` is accepted exactly when its
   ticket is that board's own, and adds at most that verdict.
 - A well-formed `ADD` is accepted exactly when its name, its key and a seat are free, and only fills
   an empty seat. A new board has no verdicts or tickets. `LIMIT` changes only the limit.
 - A well-formed `REPLACE` or `REMOVE` is accepted exactly when the board exists and no other has the
   new key. It discards exactly the verdicts and tickets by or about that board, and leaves the other
-  boards and the limit alone. A discarded ticket never comes back.
+  boards and the limit alone.
 - `RETEST` with no argument is always accepted. It leaves no verdict or ticket, and leaves the
   boards, their keys and the limit alone. No earlier ticket's number is used again.
 - A rejected command changes nothing, and nor do the owner's questions.
@@ -139,6 +193,9 @@ memory.
   refusing an unknown key at sign-in.
 - Which names are valid, which of `exists`, `missing`, `taken` and `full` the owner is told, the
   order of the names on a line, and how ties between tests are broken.
+- Whether a `WIRE` or `CUT` that's rejected gets `bad` or `missing`.
+- That `TOLERANCE` takes under two seconds with 32 boards.
+- That a bench which was saved before there was wiring still opens.
 - That confirmed changes survive. Each command that saves is tried with a crash, a power cut and a
   bad disk at each write.
 - Boards that call at once, a full server, and connections that are silent or slow.
@@ -148,15 +205,17 @@ memory.
 - That keys and the token stay out of replies, the log and the disk.
 
 Random sessions of every command, with crashes between them, are compared with a model that tries
-every set of boards. test/run.stet runs a full bench through the built server, and then has a
-shutdown cut its questions short. One cause of `ERR busy` is neither proved nor tested: too many
-wrong tokens from a public address.
+every set of boards. test/run.stet runs a full bench through the built server, with and without
+listed wires, and then has a shutdown cut its questions short. One cause of `ERR busy` is neither
+proved nor tested: too many wrong tokens from a public address.
 
 ## The code
 - **seats**, **evidence**, **diagnosis** and **planning** go from sets of boards to explanations, a
   diagnosis and a next test.
-- **bench** has the boards, tickets and verdicts, and **state** saves it. **bench_terms** has the
-  terms that claims use to describe a change.
+- **wiring** says which tests are possible, and **tolerance** how many faults they can pin down.
+  **tolerance_proof** has the lemmas for its search.
+- **bench** has the boards, wiring, tickets and verdicts, and **state** saves it. **bench_terms**
+  has the terms that claims use to describe a change.
 - **talk** handles a connection, and **places** limits how many a board has. **board** and **owner**
   carry out the commands, and **reports** words the owner's replies. **owner_tokens** checks the
   tokens at startup, and **main** has the claims about the whole server.
