@@ -30,7 +30,8 @@ it has told the truth. A test is *possible* if the wiring is `ALL`, or its wire 
     test has been impossible at any time since it was handed out.
 13. Only the owner changes the wiring, and changing it never changes a verdict or the diagnosis.
 14. If the tolerance is at least the limit, no more boards than the limit are broken, and every
-    healthy board has reported until it gets `WAIT`, then no board is uncertain.
+    healthy board has reported until it gets `WAIT`, then no board is uncertain. A `WAIT` holds only
+    until the owner next changes the bench.
 
 ## Other rules
 The owner has decided these:

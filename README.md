@@ -155,8 +155,9 @@ These hold for any bench and any verdicts.
   bench. They change just those wires, and `WIRING` just the choice of `ALL` or `LISTED`. They
   discard exactly the tickets of impossible tests, and leave the boards, the limit and the verdicts
   alone, and so the diagnosis too.
-- `REMOVE` cuts exactly the wires to and from its board, and no other command changes the wiring. A
-  board that's added has no wires. `WIRES` lists each board, in order of name, with just its wires.
+- The only other command that changes the wiring is `REMOVE`, which cuts exactly the wires to and
+  from its board. A board that's added has no wires.
+- `WIRES` lists each board, in order of name, with just its wires.
 - `TOLERANCE` is exact. Up to that limit, running every possible test leaves the truth as the only
   explanation. At any higher limit, there are two sets of faults that could both fit every result.
 - If the tolerance is at least the limit, no more boards are broken than the limit, the healthy ones

@@ -62,13 +62,14 @@ fn make_change(edit bench: Bench, words: [Str]) {
       and bench.has_same_wiring(was)
     ["RETEST"] => succeeds and bench.has_started_round(was)
     ["WIRE", word, ..]
-      if Name.of(word) is some(tester) and parse_names(words[2..]) returns subjects => succeeds
-          == was.can_wire(tester, subjects)
+        if Name.of(word) is some(tester) and parse_names(words[2..]) returns subjects => {
+      succeeds == was.can_wire(tester, subjects)
         and (fails or bench.has_wired(was, tester, subjects))
+    }
     ["CUT", word, ..]
-      if Name.of(word) is some(tester) and parse_names(words[2..]) returns subjects => succeeds
-          == was.can_wire(tester, subjects)
-        and (fails or bench.has_cut(was, tester, subjects))
+        if Name.of(word) is some(tester) and parse_names(words[2..]) returns subjects => {
+      succeeds == was.can_wire(tester, subjects) and (fails or bench.has_cut(was, tester, subjects))
+    }
     ["WIRING", "ALL"] => succeeds and bench.has_switched(was, :all)
     ["WIRING", "LISTED"] => succeeds and bench.has_switched(was, :listed)
     else => fails :bad

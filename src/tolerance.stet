@@ -118,7 +118,7 @@ pub proof fn no_more_is_tolerated(boards: SeatSet, wiring: Wiring, limit: FaultL
 
 // ## The terms of the claims
 
-// Whether any two sets of boards within the limit are told apart by some possible test.
+// Whether every two different sets within the limit are told apart by some possible test.
 pub spec fn tolerates(boards: SeatSet, wiring: Wiring, limit: Int) -> Bool {
   every rivals: Rivals {
     if rivals.are_among(boards) and rivals.are_within(limit) and rivals.look_alike(boards, wiring) {
