@@ -1,7 +1,10 @@
 # Notes
 
 ## Open questions about the spec
-None.
+- Should a report count if a `SWAP` has taken its test's wire away? The ticket says that a board with
+  a test in hand reports it as usual, but rule 12 forbids that once the test is impossible: a healthy
+  board may have failed a healthy one that it could no longer reach. We kept the rule. Such a report
+  gets `ERR stale`, and a test that's still possible is reported as usual.
 
 ## Rules that must always hold
 An *explanation* is a set of boards, no larger than the fault limit, such that every board outside
@@ -32,6 +35,9 @@ it has told the truth. A test is *possible* if the wiring is `ALL`, or its wire 
 14. If the tolerance is at least the limit, no more boards than the limit are broken, and every
     healthy board has reported until it gets `WAIT`, then no board is uncertain. A `WAIT` holds only
     until the owner next changes the bench.
+15. After a `SWAP`, each of the two boards has exactly the wires that the other had, with their names
+    exchanged. Even a crash never leaves it half done.
+16. The same `SWAP` twice leaves the wiring as it was, and no `SWAP` changes the tolerance.
 
 ## Other rules
 The owner has decided these:
