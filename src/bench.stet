@@ -128,7 +128,7 @@ fn Bench.free_seat(self) -> Seat? {
 pub fn Bench.replace(edit self, take board: Board) {
   claim succeeds == (old self).can_replace(old board)
   claim if succeeds {
-    @has_swapped(old self, (old board).name, old board)
+    @has_unseated(old self, (old board).name, old board)
   } else {
     identical(self, old self)
   }
@@ -141,7 +141,7 @@ pub fn Bench.replace(edit self, take board: Board) {
 
 pub fn Bench.remove(edit self, name: Name) {
   claim succeeds == (old self).has_board_named(name)
-  claim if succeeds { @has_swapped(old self, name, none) } else { identical(self, old self) }
+  claim if succeeds { @has_unseated(old self, name, none) } else { identical(self, old self) }
 
   seat = @seat_named(name) else fail Rejection.missing
   @forget(seat)

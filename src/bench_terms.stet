@@ -53,7 +53,7 @@ pub spec fn Bench.has_added(self, before: Bench, board: Board) -> Bool {
 
 // Whether the only change is that the named board has gone, with its verdicts and tickets, and any
 // successor has its seat. Its wires stay only for a successor.
-pub spec fn Bench.has_swapped(self, before: Bench, name: Str, successor: Board?) -> Bool {
+pub spec fn Bench.has_unseated(self, before: Bench, name: Str, successor: Board?) -> Bool {
   every seat, former in before.boards {
     if former.name == name {
       @has_seated(before, seat, successor)

@@ -52,9 +52,9 @@ fn make_change(edit bench: Bench, words: [Str]) {
     ["ADD", name, key] if parse_board(name, key) returns board =>
       succeeds == was.can_add(board) and (fails or bench.has_added(was, board))
     ["REPLACE", name, key] if parse_board(name, key) returns board =>
-      succeeds == was.can_replace(board) and (fails or bench.has_swapped(was, name, board))
+      succeeds == was.can_replace(board) and (fails or bench.has_unseated(was, name, board))
     ["REMOVE", name] =>
-      succeeds == was.has_board_named(name) and (fails or bench.has_swapped(was, name, none))
+      succeeds == was.has_board_named(name) and (fails or bench.has_unseated(was, name, none))
     ["LIMIT", word] if word.parse_digits(10) is some(limit) and limit <= 5 => succeeds
       and bench.fault_limit == limit
       and identical(bench.boards, was.boards)
