@@ -177,10 +177,21 @@ pub fn Bench.set_wiring_mode(edit self, mode: Mode) {
   @rewire(Wiring { ..@wiring, mode })
 }
 
+// Two boards trade sockets, and so wires. A seat isn't a socket: each keeps its own, and with it
+// its verdicts and connections.
+pub fn Bench.swap(edit self, one: Name, other: Name) {
+  if one == other { fail Rejection.bad }
+  seat = @seat_named(one) else fail Rejection.missing
+  other_seat = @seat_named(other) else fail Rejection.missing
+  @rewire(@wiring.swapped(seat, other_seat))
+}
+
 // A test that's no longer possible loses its ticket, since its tester may have found the subject
 // out of reach. Its verdicts stay.
 fn Bench.rewire(edit self, take changed: Wiring) {
-  proved require every wire in changed.wires { @wiring.wires.has(wire) }
+  proved require every wire in changed.wires {
+    @boards.has(wire.tester) and @boards.has(wire.subject) and wire.tester != wire.subject
+  }
 
   @assignments.retain((_, test) => changed.allows(test))
   @wiring = changed

@@ -1,5 +1,5 @@
 // What the boards have said about one another, and the sets of faults that would explain it.
-import ./seats { Seat, SeatSet }
+import ./seats { Seat, SeatSet, swapped_seat }
 
 // Five is the most faults that a dozen boards can always pin down. It also bounds the search, at
 // 242,825 sets for a full bench.
@@ -10,6 +10,10 @@ pub type Outcome = passed | failed
 pub data Test { tester: Seat, subject: Seat }
 
 pub fn Test.involves(self, seat: Seat) -> Bool { @tester == seat or @subject == seat }
+
+pub fn Test.swapped(self, one: Seat, other: Seat) -> Test {
+  Test { tester: swapped_seat(@tester, one, other), subject: swapped_seat(@subject, one, other) }
+}
 
 pub data Verdict { test: Test, outcome: Outcome }
 

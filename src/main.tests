@@ -1128,6 +1128,157 @@ test "a bench that was saved before there was wiring carries on, with every test
   })
 }
 
+// ## Trading sockets
+
+const ring = "OK 5/wiring listed/ada tests bo/bo tests cy/cy tests di/di tests ada"
+
+const ring_with_ada_and_bo_swapped =
+  "OK 5/wiring listed/ada tests cy/bo tests ada/cy tests di/di tests bo"
+
+// Seats ada, bo, cy and di, of which one may be faulty. Each can test only the next.
+fn with_ring(scenario: fn()) {
+  with_server(() => {
+    command(["WIRING LISTED", "LIMIT 1"])
+    for name in ["ada", "bo", "cy", "di"] { add_board(name) }
+    command(["WIRE ada bo", "WIRE bo cy", "WIRE cy di", "WIRE di ada"])
+    scenario()
+  })
+}
+
+test "a swap trades two boards' wires and keeps the tolerance, and a second trades them back" {
+  with_ring(() => {
+    expect send("owner", "TOLERANCE") == "TOLERATES 1"
+    command(["SWAP ada cy"])
+    expect wires() == "OK 5/wiring listed/ada tests di/bo tests ada/cy tests bo/di tests cy"
+    expect send("owner", "TOLERANCE") == "TOLERATES 1"
+
+    command([each("SWAP cy ada", "SWAP ada cy")])
+    expect wires() == ring
+  })
+}
+
+test "a wire between the two boards turns round, and stays so after a crash" {
+  with_ring(() => {
+    command(["SWAP ada bo"])
+
+    kill()
+    start([])
+    sign_in_owner("after")
+    expect wires("after") == ring_with_ada_and_bo_swapped
+    for name in ["ada", "bo"] { expect send("{name} again", "BOARD {key_of(name)}") == "OK" }
+    expect send("ada again", "NEXT") == "TEST 1 cy"
+    expect send("bo again", "NEXT") == "TEST 2 ada"
+  })
+}
+
+test "after a swap the round carries on, over the same connections" {
+  with_ring(() => {
+    expect send("cy", "NEXT") == "TEST 1 di"
+    command(["SWAP ada bo"])
+    expect send("cy", "REPORT 1 FAIL") == "OK"
+    expect send("ada", "NEXT") == "TEST 2 cy"
+    expect send("owner", "STATUS")
+      == "OK 5\nlimit 1\nexplanations 2\ncleared ada bo\ncondemned\nuncertain cy di"
+  })
+}
+
+test "verdicts go with the boards, and not with their sockets" {
+  with_three_boards(() => {
+    command(["WIRING LISTED", "WIRE ada bo", "WIRE bo ada", "WIRE cy ada"])
+    expect send("ada", "NEXT") == "TEST 1 bo"
+    expect send("ada", "REPORT 1 FAIL") == "OK"
+    status = send("owner", "STATUS")
+
+    command(["SWAP ada bo"])
+    expect send("owner", "VERDICTS") == "OK 1\nada failed bo"
+    expect send("owner", "STATUS") == status
+    expect send("ada", "NEXT") == "WAIT"
+    expect send("cy", "NEXT") == "TEST 2 bo"
+    expect send("cy", "REPORT 2 FAIL") == "OK"
+    expect standings() == "cleared ada cy/condemned bo/uncertain"
+  })
+}
+
+test "a swap edits the list under WIRING ALL too, even while no explanation fits" {
+  with_ring(() => {
+    command(["WIRING ALL"])
+    before = wires()
+    expect send("ada", "NEXT") == "TEST 1 bo"
+    command(["SWAP bo di"])
+    expect wires() == "OK 5/wiring all/ada tests di/bo tests ada/cy tests bo/di tests cy"
+    expect send("ada", "REPORT 1 FAIL") == "OK"
+    expect send("owner", "VERDICTS") == "OK 1\nada failed bo"
+
+    command(["LIMIT 0"])
+    expect send("owner", "STATUS") == "UNEXPLAINED 0"
+    command(["SWAP bo di"])
+    expect wires() == before
+    expect send("owner", "STATUS") == "UNEXPLAINED 0"
+  })
+}
+
+test "a board with no wires can trade sockets too" {
+  with_ring(() => {
+    for name in ["ed", "flo"] { add_board(name) }
+    before = wires()
+    command(["SWAP ed flo"])
+    expect wires() == before
+
+    command(["SWAP ed bo"])
+    expect wires()
+      == "OK 7/wiring listed/ada tests ed/bo tests/cy tests di/di tests ada/ed tests cy/flo tests"
+    expect send("bo", "NEXT") == "WAIT"
+  })
+}
+
+test "only the owner can swap, and only two different boards that are on the bench" {
+  with_ring(() => {
+    for request in [
+      "SWAP", "SWAP ada", "SWAP ada ada", "SWAP zed zed", "SWAP zed BO", "SWAP BO zed",
+      "SWAP ada bo cy",
+    ] {
+      expect send("owner", request) == "ERR bad"
+    }
+
+    for request in ["SWAP ada zed", "SWAP zed ada"] {
+      expect send("owner", request) == "ERR missing"
+    }
+
+    expect send("ada", "SWAP ada bo") == "ERR unknown"
+    expect send("stranger", "SWAP ada bo") == "ERR denied"
+    expect is_open("owner") and wires() == ring
+  })
+}
+
+test "a test in hand keeps its ticket if its boards are still wired after they move" {
+  with_ring(() => {
+    expect send("ada", "NEXT") == "TEST 1 bo"
+    (wire, trade) = each(
+      ("WIRE bo ada", "SWAP ada bo"),
+      ("WIRE cy bo", "SWAP ada cy"),
+      ("WIRE ada di", "SWAP bo di"),
+    )
+    command([wire, trade])
+    expect send("ada", "REPORT 1 FAIL") == "OK"
+    expect send("owner", "VERDICTS") == "OK 1\nada failed bo"
+  })
+}
+
+// Or a healthy ada could fail a healthy bo, just for being out of reach.
+test "a test that a swap makes impossible loses its ticket, even if the boards trade back" {
+  with_ring(() => {
+    expect send("ada", "NEXT") == "TEST 1 bo"
+    trade = each("SWAP ada bo", "SWAP ada cy", "SWAP bo di")
+    for _ in 0..2 {
+      command([trade])
+      expect send("ada", "REPORT 1 FAIL") == "ERR stale"
+    }
+
+    expect send("owner", "VERDICTS") == "OK 0"
+    expect send("ada", "NEXT") == "TEST 2 bo"
+  })
+}
+
 // ## The owner's tokens
 
 // Returns whether the server starts with this OWNER_TOKENS. If it does, each of these tokens has to

@@ -27,7 +27,10 @@ pub fn respond(words: [Str]) -> Text {
   claim if fails and asks_question(words) { fails :busy or (fails :bad and answer failed :bad) }
 
   match words {
-    ["ADD" | "REPLACE" | "REMOVE" | "LIMIT" | "RETEST" | "WIRE" | "CUT" | "WIRING", ..] => {
+    [
+      "ADD" | "REPLACE" | "REMOVE" | "LIMIT" | "RETEST" | "WIRE" | "CUT" | "SWAP" | "WIRING",
+      ..,
+    ] => {
       state.change(bench => make_change(edit bench, words))
       "OK"
     }
@@ -38,7 +41,8 @@ pub fn respond(words: [Str]) -> Text {
 }
 
 spec fn asks_for_change(words: [Str]) -> Bool {
-  words is ["ADD" | "REPLACE" | "REMOVE" | "LIMIT" | "RETEST" | "WIRE" | "CUT" | "WIRING", ..]
+  words
+    is ["ADD" | "REPLACE" | "REMOVE" | "LIMIT" | "RETEST" | "WIRE" | "CUT" | "SWAP" | "WIRING", ..]
 }
 
 spec fn asks_question(words: [Str]) -> Bool {
@@ -83,6 +87,7 @@ fn make_change(edit bench: Bench, words: [Str]) {
     ["RETEST"] => bench.start_round()
     ["WIRE", tester, ..] => bench.wire(parse_name(tester), parse_names(words[2..]))
     ["CUT", tester, ..] => bench.cut(parse_name(tester), parse_names(words[2..]))
+    ["SWAP", one, other] => bench.swap(parse_name(one), parse_name(other))
     ["WIRING", "ALL"] => bench.set_wiring_mode(:all)
     ["WIRING", "LISTED"] => bench.set_wiring_mode(:listed)
     else => fail Rejection.bad

@@ -4,6 +4,11 @@ pub const seat_count = 32
 
 pub type Seat = Int where 0 <= it < seat_count
 
+// Returns the seat that takes this one's place when `one` and `other` are exchanged.
+pub fn swapped_seat(seat: Seat, one: Seat, other: Seat) -> Seat {
+  if seat == one { other } else if seat == other { one } else { seat }
+}
+
 pub data SeatSet { bits: u32 = 0 }
 
 pub fn SeatSet.has(self, seat: Seat) -> Bool { (@bits >> seat) & 1 == 1 }

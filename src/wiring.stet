@@ -1,5 +1,6 @@
 // Which boards can test which.
 import ./evidence { Test }
+import ./seats { Seat }
 
 // Whether every test is possible, or only those along a listed wire.
 pub type Mode = all | listed
@@ -14,4 +15,9 @@ pub fn Wiring.allows(self, test: Test) -> Bool {
   }
 
   @mode is :all or @wires.has(test)
+}
+
+// Returns the wiring in which each of these two boards has the other's place in every wire.
+pub fn Wiring.swapped(self, one: Seat, other: Seat) -> Wiring {
+  Wiring { ..self, wires: Set.of(@wires.map(wire => wire.swapped(one, other))) }
 }
