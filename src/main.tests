@@ -1279,6 +1279,84 @@ test "a test that a swap makes impossible loses its ticket, even if the boards t
   })
 }
 
+test "boards that race with a swap keep a confirmed verdict, and no ticket for a lost wire" {
+  with_ring(() => {
+    expect send("ada", "NEXT") == "TEST 1 bo"
+    expect send("cy", "NEXT") == "TEST 2 di"
+    (from_ada, from_cy, for_di, swapped) = simulate(
+      only: [],
+      () => tasks.all(
+        () => send("ada", "REPORT 1 FAIL"),
+        () => send("cy", "REPORT 2 PASS"),
+        () => send("di", "NEXT"),
+        () => send("owner", "SWAP ada bo"),
+      ),
+    )
+    expect swapped == "OK" and from_cy == "OK"
+    verdicts = send("owner", "VERDICTS").lines()[1..].sorted().join("/")
+    expect "{from_ada}/{verdicts}" is "OK/ada failed bo/cy passed di" | "ERR stale/cy passed di"
+    expect send("ada", "REPORT 1 PASS") == "ERR stale"
+    expect "{for_di}/{send("di", "REPORT 3 PASS")}" is "TEST 3 ada/ERR stale" | "TEST 3 bo/OK"
+  })
+}
+
+test "two swaps that race both happen, one after the other" {
+  with_ring(() => {
+    sign_in_owner("again")
+    (first, second) = simulate(
+      only: [],
+      () => tasks.all(() => send("owner", "SWAP ada bo"), () => send("again", "SWAP bo cy")),
+    )
+    expect first == "OK" and second == "OK"
+    expect wires()
+      .trim_prefix("OK 5/wiring listed/") is "ada tests bo/bo tests di/cy tests ada/di tests cy"
+        | "ada tests di/bo tests cy/cy tests ada/di tests bo"
+  })
+}
+
+test "whatever fails, a swap happens whole or not at all, and a confirmed one is kept" {
+  with_ring(() => {
+    expect send("ada", "NEXT") == "TEST 1 bo"
+    expect send("cy", "NEXT") == "TEST 2 di"
+    reply = simulate(() => send("owner", "SWAP ada bo"))
+
+    cut_the_power()
+    for name in ["ada", "cy"] { expect send("{name} again", "BOARD {key_of(name)}") == "OK" }
+    found = "{wires("after")}/{send("ada again", "REPORT 1 FAIL")}"
+    expect found == "{ring_with_ada_and_bo_swapped}/ERR stale"
+      or (found == "{ring}/OK" and reply != "OK")
+    expect send("cy again", "REPORT 2 PASS") == "OK"
+  })
+}
+
+// README.md tells the owner to do this before resending a SWAP.
+test "WIRES doesn't show a swap that's still being saved, but does once a later change gets OK" {
+  with_ring(() => {
+    set_disk_fault(:slow(2s))
+    expect write_bytes("owner", "SWAP ada bo\n", 200ms).bytes() == ""
+    close("owner")
+    sign_in_owner("again")
+    expect wires("again") == ring
+
+    expect send("again", "LIMIT 1") == "OK"
+    expect wires("again") == ring_with_ada_and_bo_swapped
+  })
+}
+
+test "whatever fails, once a later change gets OK, WIRES says for good whether a swap happened" {
+  with_ring(() => {
+    _ = simulate(() => send("owner", "SWAP ada bo"))
+    sign_in_owner("again")
+    expect send("again", "LIMIT 1") == "OK"
+    seen = wires("again")
+
+    wait(1m)
+    expect wires("again") == seen
+    cut_the_power()
+    expect wires("after") == seen
+  })
+}
+
 // ## The owner's tokens
 
 // Returns whether the server starts with this OWNER_TOKENS. If it does, each of these tokens has to
@@ -1392,7 +1470,7 @@ fn Session.edit_wires(edit self) {
 fn Session.take_a_step(edit self) {
   (name, key) = (@pick(session_names), @pick(session_keys))
   outcome = @pick(["PASS", "PASS", "FAIL"])
-  match @rng.below(36) {
+  match @rng.below(40) {
     0..=2 => @ask_as_owner("ADD {name} {key}")
     3..=4 => @ask_as_owner("REPLACE {name} {key}")
     5 => @ask_as_owner("REMOVE {name}")
@@ -1408,6 +1486,7 @@ fn Session.take_a_step(edit self) {
     14 => @ask_as_owner("RETEST")
     15..=19 => @edit_wires()
     20..=21 => @ask_as_owner(@pick(["WIRING ALL", "WIRING LISTED", "WIRING LISTED"]))
+    22..=25 => @ask_as_owner("SWAP {name} {@pick(session_names)}")
     else => {
       reply = @ask_as_board(key, "NEXT")
       if reply.words().list() is ["TEST", ticket, _] {

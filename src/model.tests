@@ -44,6 +44,7 @@ pub fn Model.check_owner(edit self, request: Str, reply: Str) {
       @tickets.clear()
     }
     ["WIRE" | "CUT", ..] => expect reply == @edit_wires(request.words().list())
+    ["SWAP", one, other] => expect reply == @swap(one, other)
     ["WIRES"] => expect reply == @wiring()
     ["TOLERANCE"] => expect reply == "TOLERATES {@tolerance()}"
     ["WIRING", mode] => {
@@ -103,6 +104,18 @@ fn Model.edit_wires(edit self, words: [Str]) -> Text {
   @wires.retain(pair => pair.tester != tester or not subjects.has(pair.subject))
   if words[0] == "WIRE" {
     for subject in subjects { @wires.push_unique(Pair { tester, subject }) }
+  }
+
+  "OK"
+}
+
+fn Model.swap(edit self, one: Str, other: Str) -> Text {
+  if one == other { return "ERR bad" }
+  if not @keys.has(one) or not @keys.has(other) { return "ERR missing" }
+  successors: Map<Text, Text> = Map.of_pairs([(one, other), (other, one)])
+  for edit pair in @wires {
+    if successors.get(pair.tester) is some(name) { pair.tester = name }
+    if successors.get(pair.subject) is some(name) { pair.subject = name }
   }
 
   "OK"

@@ -120,6 +120,12 @@ fn try_a_full_bench_with_wires(port: net.Port) {
   check(owner.listing("WIRES")[1], "{name_of(0)} tests {steps.map(name_of).join(" ")}")
   owner.check_tolerance(5)
 
+  // With every wire listed, a swap has the most to do, and changes nothing.
+  trade = "SWAP {name_of(0)} {name_of(31)}"
+  every_wire = owner.listing("WIRES").join("/")
+  owner.command(trade)
+  check(owner.listing("WIRES").join("/"), every_wire)
+
   // This leaves each board testing the next five.
   owner.edit_ring("CUT", steps[5..])
   owner.check_tolerance(5)
@@ -129,6 +135,9 @@ fn try_a_full_bench_with_wires(port: net.Port) {
   check(status[4], "uncertain")
 
   owner.edit_ring("CUT", [5])
+  owner.check_tolerance(4)
+  owner.command(trade)
+  check(owner.listing("WIRES")[1], "{name_of(0)} tests {[1, 2, 3, 31].map(name_of).join(" ")}")
   owner.check_tolerance(4)
   owner.command("WIRING ALL")
 }
