@@ -180,10 +180,34 @@ pub fn Bench.set_wiring_mode(edit self, mode: Mode) {
 // Two boards trade sockets, and so wires. A seat isn't a socket: each keeps its own, and with it
 // its verdicts and connections.
 pub fn Bench.swap(edit self, one: Name, other: Name) {
+  claim succeeds == (old self).can_swap(one, other)
+  claim if succeeds { @has_swapped(old self, one, other) } else { identical(self, old self) }
+  claim succeeds or if one == other { fails :bad } else { fails :missing }
+
   if one == other { fail Rejection.bad }
   seat = @seat_named(one) else fail Rejection.missing
   other_seat = @seat_named(other) else fail Rejection.missing
   @rewire(@wiring.swapped(seat, other_seat))
+}
+
+// A second swap of the same two boards, in either order, puts the wiring back.
+pub proof fn second_swap_undoes_first(
+  start: Bench,
+  once: Bench,
+  twice: Bench,
+  one: Name,
+  other: Name,
+) {
+  require once.has_swapped(start, one, other)
+  require twice.has_swapped(once, one, other) or twice.has_swapped(once, other, one)
+
+  claim twice.wiring.mode == start.wiring.mode
+  claim every wire: Test { twice.wiring.wires.has(wire) == start.wiring.wires.has(wire) } by {
+    if start.boards.get(wire.tester) is some(tester)
+        and start.boards.get(wire.subject) is some(subject) {
+      prove twice.has_wire(tester.name, subject.name) == start.has_wire(tester.name, subject.name)
+    }
+  }
 }
 
 // A test that's no longer possible loses its ticket, since its tester may have found the subject

@@ -22,6 +22,10 @@ pub spec fn Bench.can_wire(self, tester: Name, subjects: [Name]) -> Bool {
     and every subject in subjects { subject != tester and @has_board_named(subject) }
 }
 
+pub spec fn Bench.can_swap(self, one: Name, other: Name) -> Bool {
+  one != other and @has_board_named(one) and @has_board_named(other)
+}
+
 // Whether a wire goes from the board with this name to one with any of those.
 pub spec fn Bench.is_between(self, wire: Test, tester: Name, subjects: [Name]) -> Bool {
   @boards.get(wire.tester)?.name == tester
@@ -77,6 +81,26 @@ pub spec fn Bench.has_cut(self, before: Bench, tester: Name, subjects: [Name]) -
     @wiring.wires.has(wire)
       == (before.wiring.wires.has(wire) and not before.is_between(wire, tester, subjects))
   }
+}
+
+// Whether the only change to the wiring is that these two names are exchanged in every wire.
+pub spec fn Bench.has_swapped(self, before: Bench, one: Name, other: Name) -> Bool {
+  @has_rewired(before) and @wiring.mode == before.wiring.mode and every tester: Name {
+    every subject: Name {
+      @has_wire(tester, subject)
+        == before.has_wire(exchanged(tester, one, other), exchanged(subject, one, other))
+    }
+  }
+}
+
+spec fn Bench.has_wire(self, tester: Name, subject: Name) -> Bool {
+  any wire in @wiring.wires {
+    @boards.get(wire.tester)?.name == tester and @boards.get(wire.subject)?.name == subject
+  }
+}
+
+spec fn exchanged(name: Name, one: Name, other: Name) -> Name {
+  if name == one { other } else if name == other { one } else { name }
 }
 
 // Whether the only change to the wiring is that it has this mode.

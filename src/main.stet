@@ -38,6 +38,7 @@ claim never uses Bench.set_fault_limit except [owner.make_change]
 claim never uses Bench.start_round except [owner.make_change]
 claim never uses Bench.wire except [owner.make_change]
 claim never uses Bench.cut except [owner.make_change]
+claim never uses Bench.swap except [owner.make_change]
 claim never uses Bench.set_wiring_mode except [owner.make_change]
 claim never uses Bench.assign except [board.carry_out]
 claim never uses Bench.record except [board.carry_out]

@@ -74,6 +74,14 @@ fn make_change(edit bench: Bench, words: [Str]) {
         if Name.of(word) is some(tester) and parse_names(words[2..]) returns subjects => {
       succeeds == was.can_wire(tester, subjects) and (fails or bench.has_cut(was, tester, subjects))
     }
+    ["SWAP", first, second]
+      if Name.of(first) is some(one)
+        and Name.of(second) is some(other)
+        and one != other => if was.can_swap(one, other) {
+          succeeds and bench.has_swapped(was, one, other)
+        } else {
+          fails :missing
+        }
     ["WIRING", "ALL"] => succeeds and bench.has_switched(was, :all)
     ["WIRING", "LISTED"] => succeeds and bench.has_switched(was, :listed)
     else => fails :bad

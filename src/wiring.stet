@@ -19,5 +19,10 @@ pub fn Wiring.allows(self, test: Test) -> Bool {
 
 // Returns the wiring in which each of these two boards has the other's place in every wire.
 pub fn Wiring.swapped(self, one: Seat, other: Seat) -> Wiring {
+  claim result.mode == @mode
+  claim every wire: Test {
+    result.wires.has(wire) == @wires.has(wire.swapped(one, other))
+  }
+
   Wiring { ..self, wires: Set.of(@wires.map(wire => wire.swapped(one, other))) }
 }
