@@ -93,7 +93,7 @@ pub spec fn Bench.has_swapped(self, before: Bench, one: Name, other: Name) -> Bo
   }
 }
 
-spec fn Bench.has_wire(self, tester: Name, subject: Name) -> Bool {
+pub spec fn Bench.has_wire(self, tester: Name, subject: Name) -> Bool {
   any wire in @wiring.wires {
     @boards.get(wire.tester)?.name == tester and @boards.get(wire.subject)?.name == subject
   }

@@ -1,5 +1,5 @@
 // The replies to the owner's questions.
-import ./bench { Bench }
+import ./bench { Bench, Name }
 import ./diagnosis { diagnose }
 import ./evidence { Evidence, Test, Verdict }
 import ./planning
@@ -143,6 +143,35 @@ pub fn tolerated_faults(bench: Bench) -> Text {
   }
 
   "TOLERATES {tolerance_of(bench.evidence().boards, bench.wiring)}"
+}
+
+// No swap changes the reply to TOLERANCE.
+pub proof fn swap_keeps_tolerated_faults(before: Bench, after: Bench, one: Name, other: Name) {
+  require before.can_swap(one, other), after.has_swapped(before, one, other)
+
+  claim tolerated_faults(after) == tolerated_faults(before)
+
+  prove every seat, board in before.boards { before.seat_named(board.name) == seat }
+
+  if before.seat_named(one) is some(seat) and before.seat_named(other) is some(other_seat) {
+    prove every wire: Test {
+      after.wiring.wires.has(wire) == before.wiring.wires.has(wire.swapped(seat, other_seat))
+    } by {
+      if after.boards.get(wire.tester) is some(tester)
+          and after.boards.get(wire.subject) is some(subject) {
+        prove after.has_wire(tester.name, subject.name) == after.wiring.wires.has(wire)
+      }
+    }
+
+    prove after.evidence().boards == before.evidence().boards
+    tolerance.swapping_keeps_tolerance(
+      before.evidence().boards,
+      before.wiring,
+      after.wiring,
+      seat,
+      other_seat,
+    )
+  }
 }
 
 fn unexplained(bench: Bench) -> Text { "UNEXPLAINED {bench.fault_limit}" }

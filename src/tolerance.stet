@@ -7,7 +7,7 @@ part tolerance_proof
 
 import ./evidence { Evidence, FaultLimit, Test, Verdict }
 import ./planning { every_pair }
-import ./seats { Seat, SeatSet }
+import ./seats { Seat, SeatSet, swapped_seat }
 import ./wiring { Wiring }
 
 // Two sets of boards that might be the faulty ones.
@@ -114,6 +114,25 @@ pub proof fn no_more_is_tolerated(boards: SeatSet, wiring: Wiring, limit: FaultL
         }
       }
   }
+}
+
+// It makes no difference to the tolerance if two boards exchange all their wires.
+pub proof fn swapping_keeps_tolerance(
+  boards: SeatSet,
+  before: Wiring,
+  after: Wiring,
+  one: Seat,
+  other: Seat,
+) {
+  require boards.has(one), boards.has(other)
+  require every test: Test {
+    after.allows(test) == before.allows(test.swapped(one, other))
+  }
+
+  claim tolerance_of(boards, after) == tolerance_of(boards, before)
+
+  swapping_loses_nothing(boards, before, after, one, other, tolerance_of(boards, before))
+  swapping_loses_nothing(boards, after, before, one, other, tolerance_of(boards, after))
 }
 
 // ## The terms of the claims

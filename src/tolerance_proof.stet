@@ -1,4 +1,5 @@
-// Why the search finds two sets that look alike whenever there are any.
+// Why the search finds two sets that look alike whenever there are any, and why a swap keeps the
+// tolerance.
 part of tolerance
 
 spec fn Rivals.blame(self, seat: Seat) -> Bool { @one.has(seat) or @other.has(seat) }
@@ -80,5 +81,65 @@ proof fn has_a_start(pair: Rivals, boards: SeatSet, tests: [Test], limit: Int) {
   require every test in tests { not pair.are_told_apart_by(test) }
   claim pair.one.is_subset_of(pair.other) or any seat: Seat {
     boards.has(seat) and pair.complete(Rivals { one: SeatSet {}.plus(seat) }, tests, limit)
+  }
+}
+
+// ## Swaps
+
+spec fn swapped_set(set: SeatSet, one: Seat, other: Seat) -> SeatSet {
+  claim every seat: Seat { result.has(seat) == set.has(swapped_seat(seat, one, other)) }
+  claim result.size() == set.size()
+
+  if set.has(one) == set.has(other) { return set }
+  SeatSet { bits: set.bits ^ (u32(1) << one) ^ (u32(1) << other) }
+}
+
+// If two sets look alike after a swap, then with the same boards exchanged they did before it.
+proof fn swapping_loses_nothing(
+  boards: SeatSet,
+  before: Wiring,
+  after: Wiring,
+  one: Seat,
+  other: Seat,
+  limit: Int,
+) {
+  require boards.has(one), boards.has(other), tolerates(boards, before, limit)
+  require every test: Test {
+    after.allows(test) == before.allows(test.swapped(one, other))
+  }
+
+  claim tolerates(boards, after, limit)
+
+  prove every rivals: Rivals {
+    if rivals.are_among(boards) and rivals.are_within(limit) and rivals.look_alike(boards, after) {
+      rivals.one == rivals.other
+    }
+  } by {
+    former = Rivals {
+      one: swapped_set(rivals.one, one, other),
+      other: swapped_set(rivals.other, one, other),
+    }
+
+    subset_by_seats(rivals.one, boards)
+    subset_by_seats(rivals.other, boards)
+    subset_by_seats(former.one, boards)
+    subset_by_seats(former.other, boards)
+    prove former.are_among(boards) and former.are_within(limit)
+    prove every test: Test {
+      if is_possible(test, boards, before) { not former.are_told_apart_by(test) }
+    } by {
+      prove is_possible(test.swapped(one, other), boards, after)
+      prove not rivals.are_told_apart_by(test.swapped(one, other))
+    }
+
+    prove former.look_alike(boards, before)
+    prove former.one == former.other
+    prove every seat: Seat { rivals.one.has(seat) == rivals.other.has(seat) } by {
+      prove former.one.has(swapped_seat(seat, one, other))
+        == former.other.has(swapped_seat(seat, one, other))
+    }
+
+    subset_by_seats(rivals.one, rivals.other)
+    subset_by_seats(rivals.other, rivals.one)
   }
 }
