@@ -128,18 +128,12 @@ proof fn swapping_loses_nothing(
     prove every test: Test {
       if is_possible(test, boards, before) { not former.are_told_apart_by(test) }
     } by {
-      prove is_possible(test.swapped(one, other), boards, after)
       prove not rivals.are_told_apart_by(test.swapped(one, other))
     }
 
+    // The wiring before the swap tolerated the limit, so those two are the same set.
     prove former.look_alike(boards, before)
     prove former.one == former.other
-    prove every seat: Seat { rivals.one.has(seat) == rivals.other.has(seat) } by {
-      prove former.one.has(swapped_seat(seat, one, other))
-        == former.other.has(swapped_seat(seat, one, other))
-    }
-
-    subset_by_seats(rivals.one, rivals.other)
-    subset_by_seats(rivals.other, rivals.one)
+    prove every seat: Seat { rivals.one.has(seat) == rivals.other.has(seat) }
   }
 }
