@@ -65,6 +65,7 @@ out.
 | `VERDICTS` | Lists the verdicts, the oldest first, as in `ada failed bo` |
 | `WIRE tester subject ...` | Lists a one-way wire from the tester to each subject. If they don't fit in one request, send several |
 | `CUT tester subject ...` | Takes those wires off the list |
+| `SWAP name name` | Says that two boards have [traded sockets](#trading-sockets). Each takes the other's place in every listed wire, so a wire between them turns round |
 | `WIRING LISTED`, `WIRING ALL` | Makes a test *possible* only along a listed wire, or makes every test possible. Either way, the list is kept and can be edited. It starts as `ALL`, with no wires |
 | `WIRES` | Lists `wiring all` or `wiring listed`, and then each board's wires in order of name, as in `ada tests bo cy` |
 | `SUGGEST WIRE` | Replies as `SUGGEST` does, with the best of the tests that aren't possible |
@@ -129,6 +130,24 @@ board's wires, and a board that's added has none.
 A bench that was saved before there was wiring opens as `ALL`, with no wires. The older server
 refuses data that has wiring, so copy the folder first if you may want to go back.
 
+### Trading sockets
+If the wires are fixed to the sockets, a quick way to give a board new neighbors is to have it trade
+sockets with another:
+1. **Pause the testing while the boards are being moved.** Let the boards report the tests that they
+   have in hand, and keep them from starting more. The server has no command for that, and can't
+   tell a `FAIL` of an empty socket from a real one.
+2. Move the two boards, and send `SWAP ada bo`.
+3. Once it gets `OK`, let the testing go on.
+
+The round carries on where it was. Names, keys and verdicts go with the boards, the limit stays, and
+nobody has to sign in again. `SWAP` edits the list under `WIRING ALL` too. A board with a test in
+hand reports it as usual, unless the swap has made that test impossible. Then its ticket is
+discarded for good, as after a `CUT`, and the report gets `ERR stale`.
+
+**If a `SWAP` gets no reply or `ERR down`, look at `WIRES` before you resend it,** since a second
+one trades the wires back. `WIRES` shows only what's saved, and a slow disk may still be saving the
+swap. So first send a `LIMIT` with the limit that you already have, and wait for its `OK`.
+
 ## What's proved
 These hold for any bench and any verdicts.
 
@@ -155,6 +174,11 @@ These hold for any bench and any verdicts.
   bench. They change just those wires, and `WIRING` just the choice of `ALL` or `LISTED`. They
   discard exactly the tickets of impossible tests, and leave the boards, the limit and the verdicts
   alone, and so the diagnosis too.
+- `SWAP` is accepted exactly when it names two different boards on the bench. Otherwise it gets
+  `missing` if it has two different valid names, and `bad` if not. It exchanges the two names in
+  every listed wire, discards exactly the tickets of impossible tests, and leaves the boards, the
+  limit, the verdicts and the choice of `ALL` or `LISTED` alone.
+- The same `SWAP` twice leaves the wiring as it was, and no `SWAP` changes the reply to `TOLERANCE`.
 - The only other command that changes the wiring is `REMOVE`, which cuts exactly the wires to and
   from its board. A board that's added has no wires.
 - `WIRES` lists each board, in order of name, with just its wires.
@@ -199,6 +223,8 @@ memory.
 - That a bench which was saved before there was wiring still opens.
 - That confirmed changes survive. Each command that saves is tried with a crash, a power cut and a
   bad disk at each write.
+- That a crash never leaves a `SWAP` half done, that connections stay signed in through one, and
+  that `WIRES` shows whether it happened once a later change has got `OK`.
 - Boards that call at once, a full server, and connections that are silent or slow.
 - That a connection which loses its place is closed, so that a board can't crowd out the others.
 - That a canceled change gets no reply, and doesn't blame the disk.
@@ -214,7 +240,7 @@ proved nor tested: too many wrong tokens from a public address.
 - **seats**, **evidence**, **diagnosis** and **planning** go from sets of boards to explanations, a
   diagnosis and a next test.
 - **wiring** says which tests are possible, and **tolerance** how many faults they can pin down.
-  **tolerance_proof** has the lemmas for its search.
+  **tolerance_proof** has the lemmas for its search, and for swaps.
 - **bench** has the boards, wiring, tickets and verdicts, and **state** saves it. **bench_terms**
   has the terms that claims use to describe a change.
 - **talk** handles a connection, and **places** limits how many a board has. **board** and **owner**
