@@ -152,8 +152,8 @@ swap. So first send a `LIMIT` with the limit that you already have, and wait for
 These hold for any bench and any verdicts.
 
 **The diagnosis**
-- A board is condemned exactly when it's faulty in every explanation, and cleared exactly when it's
-  healthy in all. `STATUS` has each board's name once, on the right line.
+- If any explanation fits, a board is condemned exactly when it's faulty in all of them, and cleared
+  exactly when it's healthy in all. `STATUS` has each board's name once, on the right line.
 - If no more boards are broken than the limit and the healthy ones told the truth, `STATUS` gives a
   diagnosis, and it condemns no healthy board and clears no broken one.
 - Every explanation is found, and none twice, so the counts in `STATUS` and `SUGGEST` are right.
@@ -163,31 +163,31 @@ These hold for any bench and any verdicts.
 
 **The next test**
 - A test that `NEXT` or `SUGGEST` names is possible, is new and could rule out an explanation, and
-  one is named whenever there is such a test. No other such test is sure to rule out more. For
-  `NEXT`, all that is among the asking board's own tests. A condemned board is given none.
+  one is named whenever there is such a test. No other such test is sure to rule out more. `NEXT`
+  picks only among the asking board's own tests. A condemned board is given none.
 - The same goes for `SUGGEST WIRE`, among the tests that aren't possible.
 
 **The wiring**
 - Only a possible test ever has a ticket, and a discarded ticket never comes back. So no report is
   accepted on a ticket whose test has been impossible since it was handed out.
 - `WIRE` and `CUT` are accepted exactly when they name a board and one or more others, all on the
-  bench. They change just those wires, and `WIRING` just the choice of `ALL` or `LISTED`. They
-  discard exactly the tickets of impossible tests, and leave the boards, the limit and the verdicts
-  alone, and so the diagnosis too.
+  bench. They list or cut just those wires, and `WIRING` just chooses `ALL` or `LISTED`.
 - `SWAP` is accepted exactly when it names two different boards on the bench. Otherwise it gets
   `missing` if it has two different valid names, and `bad` if not. It exchanges the two names in
-  every listed wire, discards exactly the tickets of impossible tests, and leaves the boards, the
-  limit, the verdicts and the choice of `ALL` or `LISTED` alone.
+  every listed wire, and leaves the choice of `ALL` or `LISTED` alone.
+- Those four commands discard exactly the tickets of the tests that they make impossible. They leave
+  the boards, the limit and the verdicts alone, and so the diagnosis too.
 - The same `SWAP` twice leaves the wiring as it was, and no `SWAP` changes the reply to `TOLERANCE`.
 - The only other command that changes the wiring is `REMOVE`, which cuts exactly the wires to and
   from its board. A board that's added has no wires.
 - `WIRES` lists each board, in order of name, with just its wires.
-- `TOLERANCE` is exact. Up to that limit, running every possible test leaves the truth as the only
-  explanation. At any higher limit, there are two sets of faults that could both fit every result.
-- If the tolerance is at least the limit, no more boards are broken than the limit, the healthy ones
-  told the truth, and each of those would now get `WAIT`, then no board is uncertain.
+- `TOLERANCE` is never too high. Suppose that the limit is within the tolerance, no more boards are
+  broken than the limit, and the healthy ones told the truth. Then running every possible test
+  leaves the truth as the only explanation. And once every healthy board would get `WAIT`, no board
+  is uncertain.
+- Nor is it too low. At any limit above it, two different sets of faults could fit every result.
 
-**The commands**, from a request's words to the bench that it leaves
+**The commands**
 - Whatever a board sends, the boards, the limit and the wiring stay as they were, no verdict or
   ticket is lost or changed, and any new one belongs to the board that has its key. A request under
   a key that no board has any longer is denied.
@@ -206,16 +206,20 @@ These hold for any bench and any verdicts.
 - The owner's commands run only on a connection whose token was accepted, and a board's only under
   the key that its connection gave. No other code calls the methods that edit the bench.
 - A change is confirmed only after the store has said that it's saved.
-- A well-formed question of the owner's is only ever refused as `busy`.
-- A board that signs in always gets one of its four places for connections, and never another's.
+- A well-formed question of the owner's is only ever refused as `busy`. That it normally gets an
+  answer is only tested.
+- A board has at most four places for connections, and a new connection always gets one without
+  disturbing another board's. That each connection is counted, and for the right board, is only
+  tested.
 
-The proofs take the library's word for the store and for checking a token, and treat two keys as the
-same if their SHA-256 hashes are. They say nothing of a request that panics, or runs out of time or
-memory.
+**Where the proofs stop.** They say what a command does to the bench that it's given. That it's
+given the saved bench, and takes effect there just once, is only tested. A command that's "accepted"
+above can still get `ERR down` or no reply. The proofs trust the library to save data and to check a
+token, and treat two keys as the same if their SHA-256 hashes are. They say nothing of a request
+that panics, or runs out of time or memory.
 
 ## What's only tested
-- Reading lines and sending replies, the few lines that pass the saved bench to a command, and
-  refusing an unknown key at sign-in.
+- Reading lines, sending replies, and refusing an unknown key at sign-in.
 - Which names are valid, which of `exists`, `missing`, `taken` and `full` the owner is told, the
   order of the names on a line, and how ties between tests are broken.
 - Whether a `WIRE` or `CUT` that's rejected gets `bad` or `missing`.
