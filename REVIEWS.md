@@ -67,3 +67,65 @@ It did catch an owner's command that was run for a caller who hadn't signed in.
 README.md's promise for `TOLERANCE` left out that no more boards than the limit may be broken. On
 the ring, which tolerates 1, let ada and bo be broken and pass their neighbors. After all four tests,
 the only explanation is ada, and bo is cleared.
+
+## 2027-01-08, a second review, at a2df2bc
+One more bug, a small one. The `SWAP` bug above hasn't been fixed. "The small bench" is `LIMIT 1`,
+with ada, bo and cy added in that order.
+
+### Bug: a board that's removed and added again can lose its connection to another board
+**Input.** On the small bench:
+1. ada signs in, and keeps its one connection open.
+2. The owner sends `REMOVE ada` and `REMOVE bo`, and then adds bo and ada again, in that order, each
+   with the key that it had.
+3. On its open connection, ada's `NEXT` gets `TEST 1 bo`.
+4. bo signs in four times and leaves each connection open, as a board that keeps restarting does.
+5. ada sends `REPORT 1 PASS`.
+
+**The right answer.** The server took the connection for ada's in step 3, so the report gets `OK`.
+By rule 8 in NOTES.md, "nobody who has signed in loses a connection because of another board". Or
+else step 3 gets `ERR denied`, since NOTES.md says that a removed board is shut out at its next
+request. Its last line lets a removed board's leftover connections give way, but this one was still
+at work for a board on the bench.
+
+**What it did.** bo's fourth sign-in closed ada's only connection. The report got no reply, and
+`VERDICTS` was empty, in 10 runs of 10. It was accepted once ada signed in again and resent it. With
+the two added back in their first order, all 10 runs went right.
+
+The other half of rule 8 fails too: "No board holds more than four connections". With four in step
+1 and four more after step 2, ada held eight, and each one's `NEXT` got `TEST 1 bo`. bo's first
+sign-in then closed one of them.
+
+These lost a working connection in the same way, each in 10 runs of 10:
+- Renaming bo while it's signed in: `REMOVE ada`, `REMOVE bo`, `ADD bob` with bo's key, and `ADD di`.
+  Then di signs in four times.
+- Trading ada's and bo's keys by three `REPLACE`s, while ada is signed in. Then the other board signs
+  in four times.
+
+### For the owner to decide
+I saw each of these, and count none as a bug.
+- **Restoring a copy of the data folder uses ticket numbers again,** so a late report can count for
+  the wrong test. Copy the small bench, where ada is broken. bo fails ada, and cy gets `TEST 2 bo`.
+  Restore the copy. ada fails bo, and cy asks again and gets `TEST 2 ada`. If cy now sends its old
+  result, `REPORT 2 PASS`, ada is cleared and a healthy bo is condemned. README.md suggests keeping
+  a copy, and doesn't say to have the boards drop their tickets when you go back to it.
+- **`ADD` accepts the owner's token as a board's key,** so that board then holds the token.
+- **A very long key can be added but not kept.** With a key of 249 bytes, `ADD di` gets `OK`, and
+  `REPLACE di` gets `ERR long`.
+
+### What else I tried, and found right
+- 60 rounds of 10 to 20 boards on random wiring, all working at once, with random liars, while the
+  owner swapped, replaced, rewired and retested. No `STATUS` misjudged a board, and each round settled.
+- The largest bench, with 992 wires, 992 tickets and 1,984 verdicts, through 20,000 changes and a
+  kill. Memory stayed near 15 MB or less, and the folder under 6 MB. After a failed write, it went on
+  saving with no restart.
+- `TOLERANCE` on 200 random wirings of 32 boards, in 0.05 seconds at worst, and 120 of the largest
+  `EXPLAIN`s at once.
+- A board that sends thousands of `NEXT`s without waiting, or reconnects up to 100 times a second.
+  The others waited about 0.1 seconds at most. One that never reads can't keep a displaced connection.
+- Data from the server at 6d1d68b, before wiring, after a kill and after a clean stop. That server
+  refuses the data once it has wiring, and today's still opens it unchanged.
+- A data folder with other files in it, one inside another, odd paths, six signals, some 30 odd
+  values of `OWNER_TOKENS`, a request sent a byte at a time, and ten real minutes of silence.
+
+I didn't try a power cut, a full disk or a public address. As the issue asked, I didn't go over
+what's called proved.
