@@ -1357,6 +1357,43 @@ test "whatever fails, once a later change gets OK, WIRES says for good whether a
   })
 }
 
+// ## Late swaps
+
+test "a swap that arrives after the owner has checked and resent it is stale" {
+  with_ring(() => {
+    sign_in_owner("older")
+    expect write_bytes("older", "SWAP ada", 1s).bytes() == ""
+    sign_in_owner("newer")
+    expect send("newer", "LIMIT 1") == "OK"
+    expect wires("newer") == ring
+    expect send("newer", "SWAP ada bo") == "OK"
+
+    expect send("older", " bo") == "ERR stale"
+    expect wires("older") == ring_with_ada_and_bo_swapped
+    expect send("di", "NEXT") == "TEST 1 bo"
+  })
+}
+
+test "only the owner's change on a newer connection makes a swap stale, and nothing but a swap" {
+  with_ring(() => {
+    for name in ["older", "newer"] { sign_in_owner(name) }
+    expect wires("newer") == ring
+    expect send("newer", "LIMIT 9") == "ERR bad"
+    expect send("cy again", "BOARD {key_of("cy")}") == "OK"
+    expect send("cy again", "NEXT") == "TEST 1 di"
+    for name in ["older", "newer"] { expect send(name, "SWAP ada bo") == "OK" }
+
+    for request in ["SWAP ada bo", "SWAP ada zed", "SWAP ada ada", "SWAP ada bo cy", "SWAP"] {
+      expect send("older", request) == "ERR stale"
+    }
+
+    expect send("older", "LIMIT 2") == "OK"
+    expect send("older", "SWAP ada bo") == "ERR stale"
+    expect wires("older") == ring
+    expect send("cy again", "REPORT 1 PASS") == "OK"
+  })
+}
+
 // ## The owner's tokens
 
 // Returns whether the server starts with this OWNER_TOKENS. If it does, each of these tokens has to

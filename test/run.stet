@@ -142,6 +142,34 @@ fn try_a_full_bench_with_wires(port: net.Port) {
   owner.command("WIRING ALL")
 }
 
+// Work takes no time in a scene, so only here can a swap be held up behind a question.
+fn try_a_swap_behind_a_question(port: net.Port) {
+  var owner = sign_in(port, "OWNER {owner_token}")
+  owner.command("RETEST")
+  owner.command("WIRING LISTED")
+  owner.edit_ring("CUT", List.filled_by(board_count - 1, at => at + 1))
+  owner.edit_ring("WIRE", [1])
+
+  trade = "SWAP {name_of(0)} {name_of(1)}"
+  send_and_hang_up(port, "SUGGEST WIRE\n{trade}\n")
+  var checker = sign_in(port, "OWNER {owner_token}")
+  checker.command("LIMIT 5")
+  if checker.listing("WIRES")[1] == "{name_of(0)} tests {name_of(1)}" { checker.command(trade) }
+  for _ in 0..20 {
+    check(checker.listing("WIRES")[1], "{name_of(0)} tests {name_of(2)}")
+    _ = tasks.sleep(50ms)
+  }
+
+  owner.command("WIRING ALL")
+}
+
+fn send_and_hang_up(port: net.Port, requests: Str) {
+  var owner = sign_in(port, "OWNER {owner_token}")
+  owner.connection.send(requests)
+  owner.connection.flush()
+  _ = tasks.sleep(20ms)
+}
+
 // A connection that the server has ended keeps its slot for a while if its client goes on sending,
 // which a scene's clients never do.
 fn try_a_board_that_ignores_goodbyes(port: net.Port, key: Str) {
@@ -200,6 +228,7 @@ fn main() {
 
   try_a_full_bench(port)
   try_a_full_bench_with_wires(port)
+  try_a_swap_behind_a_question(port)
   try_a_board_that_ignores_goodbyes(port, key_of(3))
   try_a_board_that_ignores_goodbyes(port, "a-key-that-no-board-has")
   try_a_shutdown_during_questions(port, server)
