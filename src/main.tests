@@ -12,12 +12,13 @@ import ./model { Model }
 with scenarios
 
 const owner_token = "0123456789abcdef0123456789abcdef"
+const spare_token = "fedcba9876543210fedcba9876543210"
 
 // Starts the server, and signs in the connection called "owner".
 fn with_server(scenario: fn()) {
   scenarios.run(
     main,
-    settings: ["--listen", "127.0.0.1:8090", "OWNER_TOKENS=me:{owner_token}"],
+    settings: ["--listen", "127.0.0.1:8090", "OWNER_TOKENS=me:{owner_token},spare:{spare_token}"],
     () => {
       sign_in_owner("owner")
       scenario()
@@ -1394,6 +1395,85 @@ test "only the owner's change on a newer connection makes a swap stale, and noth
   })
 }
 
+// What README.md tells the owner to do when SWAP ada bo gets no reply. `meanwhile` runs before each
+// step, and after the last.
+fn check_and_resend(meanwhile: fn(Int)) {
+  meanwhile(0)
+  expect send("checker", "OWNER {spare_token}") == "OK"
+  meanwhile(1)
+  expect send("checker", "LIMIT 1") == "OK"
+  meanwhile(2)
+  seen = wires("checker")
+  meanwhile(3)
+  if seen == ring { expect send("checker", "SWAP ada bo") == "OK" }
+  meanwhile(4)
+}
+
+test "wherever in the owner's check a late swap arrives, the wires trade exactly once" {
+  (arrival, disk_delay) = (each(0..=4), each(0s, 2s))
+  with_ring(() => {
+    set_disk_fault(:slow(disk_delay))
+    check_and_resend(step => {
+      if step == arrival { _ = write_bytes("owner", "SWAP ada bo\n", 0s) }
+    })
+
+    wait(1m)
+    expect wires("checker") == ring_with_ada_and_bo_swapped
+  })
+}
+
+test "however a late swap races with the owner's check, the wires trade exactly once" {
+  with_ring(() => {
+    sign_in_owner("checker")
+    (late, seen) = simulate(
+      only: [],
+      () => tasks.all(
+        () => send("owner", "SWAP ada bo"),
+        () => send("checker", "LIMIT 1\nWIRES").replace("\n", "/"),
+      ),
+    )
+    expect late == if seen == "OK/{ring}" { "ERR stale" } else { "OK" }
+    if seen == "OK/{ring}" { expect send("checker", "SWAP ada bo") == "OK" }
+    expect wires("checker") == ring_with_ada_and_bo_swapped
+  })
+}
+
+test "any change makes swaps stale on a connection that was opened earlier, whenever it signs in" {
+  change = each(
+    "ADD ed {key_of("ed")}",
+    "REPLACE di {key_of("di")}",
+    "REMOVE di",
+    "LIMIT 1",
+    "RETEST",
+    "WIRE ada bo",
+    "CUT ada cy",
+    "SWAP cy di",
+    "WIRING LISTED",
+  )
+  with_ring(() => {
+    expect is_open("older")
+    sign_in_owner("newer")
+    expect send("newer", change) == "OK"
+    close("newer")
+
+    expect send("older", "OWNER {spare_token}") == "OK"
+    expect send("older", "SWAP ada bo") == "ERR stale"
+  })
+}
+
+test "a swap is still stale after the disk has failed and recovered" {
+  with_ring(() => {
+    sign_in_owner("newer")
+    expect send("newer", "LIMIT 1") == "OK"
+    set_disk_fault(each(:full, :error))
+    expect send("cy", "NEXT") == "ERR down"
+
+    set_disk_fault(:ok)
+    command(["RETEST"])
+    expect send("owner", "SWAP ada bo") == "ERR stale"
+  })
+}
+
 // ## The owner's tokens
 
 // Returns whether the server starts with this OWNER_TOKENS. If it does, each of these tokens has to
@@ -1464,13 +1544,28 @@ test "however the tokens are written, they all sign in, or the server says why n
 const session_names: List<Text> = ["ada", "bo", "cy", "di", "ed"]
 const session_keys: List<Text> = List.filled_by(7, number => key_of("{number}"))
 
-// A board's connection is named by its key, and stays open after the board has gone.
-type Session { rng: random.Rng, model: Model = Model.new(), signed_in: Set<Text> = Set() }
+// A board's connection is named by its key, and stays open after the board has gone. The owner's
+// are numbered in the order that they were opened.
+type Session {
+  rng: random.Rng,
+  model: Model = Model.new(),
+  signed_in: Set<Text> = Set(),
+  owners: List<Int> = [],
+  owners_opened: Int = 0,
+}
 
 fn Session.pick(edit self, choices: [Text]) -> Text { choices[@rng.below(choices.size)] }
 
+fn Session.connect_as_owner(edit self) {
+  @owners_opened += 1
+  @owners.push(@owners_opened)
+  expect send("owner {@owners_opened}", "OWNER {@pick([owner_token, spare_token])}") == "OK"
+}
+
+// The newest connection is used most, so that most swaps aren't stale.
 fn Session.ask_as_owner(edit self, request: Str) {
-  @model.check_owner(request, send("owner", request))
+  number = if @rng.below(2) == 0 { @owners_opened } else { @owners[@rng.below(@owners.size)] }
+  @model.check_owner(number, request, send("owner {number}", request))
 }
 
 fn Session.ask_as_board(edit self, key: Str, request: Str) -> Text {
@@ -1491,9 +1586,10 @@ fn Session.crash(edit self) {
   if @rng.below(2) == 0 { kill() } else { power_loss() }
   for key in @signed_in { close(key) }
   @signed_in = Set()
-  close("owner")
+  for number in @owners { close("owner {number}") }
+  @owners = []
   start([])
-  sign_in_owner("owner")
+  @connect_as_owner()
 }
 
 // Most of the names are on the bench.
@@ -1507,7 +1603,7 @@ fn Session.edit_wires(edit self) {
 fn Session.take_a_step(edit self) {
   (name, key) = (@pick(session_names), @pick(session_keys))
   outcome = @pick(["PASS", "PASS", "FAIL"])
-  match @rng.below(40) {
+  match @rng.below(42) {
     0..=2 => @ask_as_owner("ADD {name} {key}")
     3..=4 => @ask_as_owner("REPLACE {name} {key}")
     5 => @ask_as_owner("REMOVE {name}")
@@ -1524,6 +1620,7 @@ fn Session.take_a_step(edit self) {
     15..=19 => @edit_wires()
     20..=21 => @ask_as_owner(@pick(["WIRING ALL", "WIRING LISTED", "WIRING LISTED"]))
     22..=25 => @ask_as_owner("SWAP {name} {@pick(session_names)}")
+    26..=27 => @connect_as_owner()
     else => {
       reply = @ask_as_board(key, "NEXT")
       if reply.words().list() is ["TEST", ticket, _] {
@@ -1536,6 +1633,7 @@ fn Session.take_a_step(edit self) {
 test "through every command and crashes between them, each reply is the model's" (seed: u64) {
   with_server(() => {
     var session = Session { rng: random.new(seed) }
+    session.connect_as_owner()
     for at in reverse 0..3 {
       session.ask_as_owner("ADD {session_names[at]} {session_keys[at]}")
     }

@@ -13,6 +13,7 @@ pub type Model {
   said: List<Said> = [],
   wires: List<Pair> = [],
   mode: Text = "all",
+  changers: Set<Int> = Set(),  // the owner's connections on which a change has got OK
 }
 
 pub fn Model.new() -> Model { Model {} }
@@ -21,8 +22,9 @@ pub fn Model.holder_of(self, key: Str) -> Text? {
   @keys.keys().first_where(name => @keys[name] == key)
 }
 
-// Checks the reply to one of the owner's requests, and makes any change that it asked for.
-pub fn Model.check_owner(edit self, request: Str, reply: Str) {
+// Checks the reply to one of the owner's requests, and makes any change that it asked for. A
+// connection that was opened later has a higher number.
+pub fn Model.check_owner(edit self, connection: Int, request: Str, reply: Str) {
   match request.words().list() {
     ["STATUS" | "EXPLAIN" | "SUGGEST"] | ["SUGGEST", "WIRE"] if @explanations().is_empty() =>
       expect reply == "UNEXPLAINED {@limit}"
@@ -31,6 +33,18 @@ pub fn Model.check_owner(edit self, request: Str, reply: Str) {
     ["SUGGEST"] => @check_suggestion(reply, are_possible: true)
     ["SUGGEST", "WIRE"] => @check_suggestion(reply, are_possible: false)
     ["VERDICTS"] => expect reply == listing(@said.map(each => each.line()))
+    ["WIRES"] => expect reply == @wiring()
+    ["TOLERANCE"] => expect reply == "TOLERATES {@tolerance()}"
+    ["SWAP", ..] if @changers.any(changer => changer > connection) => expect reply == "ERR stale"
+    else => {
+      @check_change(request, reply)
+      if reply == "OK" { @changers.add(connection) }
+    }
+  }
+}
+
+fn Model.check_change(edit self, request: Str, reply: Str) {
+  match request.words().list() {
     ["ADD", name, key] => expect reply == @add(name, key)
     ["REPLACE", name, key] => expect reply == @replace(name, key)
     ["REMOVE", name] => expect reply == @remove(name)
@@ -45,8 +59,6 @@ pub fn Model.check_owner(edit self, request: Str, reply: Str) {
     }
     ["WIRE" | "CUT", ..] => expect reply == @edit_wires(request.words().list())
     ["SWAP", one, other] => expect reply == @swap(one, other)
-    ["WIRES"] => expect reply == @wiring()
-    ["TOLERANCE"] => expect reply == "TOLERATES {@tolerance()}"
     ["WIRING", mode] => {
       expect reply == "OK"
       @mode = mode.lower_ascii()
