@@ -1,10 +1,7 @@
 # Notes
 
 ## Open questions about the spec
-- Should a report count if a `SWAP` has taken its test's wire away? The ticket says that a board with
-  a test in hand reports it as usual, but rule 12 forbids that once the test is impossible: a healthy
-  board may have failed a healthy one that it could no longer reach. We kept the rule. Such a report
-  gets `ERR stale`, and a test that's still possible is reported as usual.
+None.
 
 ## Rules that must always hold
 An *explanation* is a set of boards, no larger than the fault limit, such that every board outside
@@ -37,7 +34,9 @@ it has told the truth. A test is *possible* if the wiring is `ALL`, or its wire 
     until the owner next changes the bench.
 15. After a `SWAP`, each of the two boards has exactly the wires that the other had, with their names
     exchanged. Even a crash never leaves it half done.
-16. The same `SWAP` twice leaves the wiring as it was, and no `SWAP` changes the tolerance.
+16. The same `SWAP`, accepted twice, leaves the wiring as it was, and no `SWAP` changes the tolerance.
+17. If the owner follows README.md's check after an unanswered `SWAP`, the wires trade exactly once,
+    however late the first one arrives.
 
 ## Other rules
 The owner has decided these:
@@ -46,6 +45,8 @@ The owner has decided these:
 - Four connections for a board are enough.
 - There's no limit for each address.
 - The server doesn't start if a pair in `OWNER_TOKENS` has a second colon.
+- A report on a test that a `SWAP` made impossible gets `ERR stale`.
+- There's no command that pauses the testing.
 
 The rest are ours:
 - A healthy tester is taken to notice every fault.
@@ -62,6 +63,7 @@ The rest are ours:
 - `SUGGEST WIRE` names no test that has a verdict, even if its wire has since been cut.
 - `REPLACE` may keep the key, as after a repair. If the key changes or the board is removed, the old
   board is shut out at its next request, valid or not, even on a connection that it had open.
+- For a stale `SWAP`, a connection counts as opened when the server takes it up, not when it signs in.
 - A request that's cut off isn't run. Nor is one that takes over 30 seconds to arrive, and its
   connection is closed.
 - The server doesn't start if a token has a control character, or is given twice.

@@ -91,7 +91,8 @@ check one another, which is how a fault beyond the limit comes to light.
 
 A rejected request gets `ERR` and a word, and changes nothing:
 - `bad` (a wrong argument), `exists`, `missing`, `taken` (another board's key), `full` and `stale`
-  (not one of this board's tickets, so send `NEXT`) leave the connection open.
+  leave the connection open. To a `REPORT`, `stale` means that the ticket isn't one of this board's,
+  so send `NEXT`. To a `SWAP`, it means that the connection is [too old](#if-a-swap-gets-no-reply).
 - `denied` (a wrong key or token), `unknown` (not a command), `long` and `busy` close it.
 
 `ERR down` means that the disk failed, and closes the connection too. After that or no reply, the
@@ -136,7 +137,8 @@ sockets with another:
 1. **Pause the testing while the boards are being moved.** Let the boards report the tests that they
    have in hand, and keep them from starting more. The server has no command for that, and can't
    tell a `FAIL` of an empty socket from a real one.
-2. Move the two boards, and send `SWAP ada bo`.
+2. Move the two boards. Sign in on a new connection, and ask for `WIRES`. **Wait for the reply,** and
+   keep it. Then send `SWAP ada bo` on that same connection.
 3. Once it gets `OK`, let the testing go on.
 
 The round carries on where it was. Names, keys and verdicts go with the boards, the limit stays, and
@@ -144,9 +146,29 @@ nobody has to sign in again. `SWAP` edits the list under `WIRING ALL` too. A boa
 hand reports it as usual, unless the swap has made that test impossible. Then its ticket is
 discarded for good, as after a `CUT`, and the report gets `ERR stale`.
 
-**If a `SWAP` gets no reply or `ERR down`, look at `WIRES` before you resend it,** since a second
-one trades the wires back. `WIRES` shows only what's saved, and a slow disk may still be saving the
-swap. So first send a `LIMIT` with the limit that you already have, and wait for its `OK`.
+### If a SWAP gets no reply
+A second `SWAP` trades the wires back. So after no reply or `ERR down`, **check before you resend
+it:**
+1. Open a **new** connection, and sign in.
+2. Send a `LIMIT` with the limit that you already have, and wait for its `OK`. The first `SWAP` has
+   then either been saved, or never will be.
+3. Ask for `WIRES`. Only if they're as they were before the swap, resend it on this connection.
+
+If one of these steps gets no reply, `ERR down` or `ERR stale`, start again from the first.
+
+This works because once any change of yours has got `OK`, even one that altered nothing, a `SWAP`
+gets `ERR stale` on every connection that was opened before that change's, under any token. Such a
+`SWAP` changes nothing, whatever its arguments, and the connection's other commands still work.
+
+The check has limits:
+- The `SWAP` must have been sent after its connection's sign-in got `OK`. Otherwise the network may
+  hold up the whole connection, which the server would then take for the newer one. `say` doesn't
+  wait for that `OK`, so don't use it for a `SWAP`.
+- `WIRES` can tell you only if nothing else changes the wires meanwhile. So settle one change before
+  you send the next.
+- **Other changes that got no reply can still run late,** even after a later one has got `OK`. A
+  late `CUT` can take away a wire that you've since listed, and a late `LIMIT`, even the one in
+  step 2, can bring back an old limit.
 
 ## What's proved
 These hold for any bench and any verdicts.

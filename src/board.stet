@@ -20,7 +20,7 @@ pub fn respond(key: KeyHash, words: [Str]) -> Text {
   claim state.change.calls.size == 1
   claim if state.change returned _ { succeeds }
 
-  state.change(bench => carry_out(edit bench, key, words))
+  state.change((bench, _) => carry_out(edit bench, key, words))
 }
 
 // The key is looked up first in each request, since a connection can outlive its board.

@@ -10,6 +10,7 @@ import server/auth_throttle
 import server/config
 import server/listener
 import server/saved_state
+import ./arrivals { Arrivals, Counter }
 import ./bench { Bench }
 import ./board
 import ./owner
@@ -19,18 +20,19 @@ import ./state { database }
 import ./talk
 
 // An owner's command runs only on a connection whose token was accepted.
-claim before owner.respond(_) inside talk.serve {
+claim before owner.respond(_, _) inside talk.serve {
   auth_throttle.verify_token_text returned :valid(_)
 }
 
 // A board's command runs under the key that its connection signed in with.
 claim before board.respond(key, _) inside talk.serve {
-  any talk.sign_in(_, _, _) returned caller { caller is :board(given, _) and given == key }
+  any talk.sign_in(_, _, _, _) returned caller { caller is :board(given, _) and given == key }
 }
 
 // Only those commands call `change`, or the methods that edit the bench.
 claim never uses saved_state.Database.change except [state.change]
 claim never uses state.change except [owner.respond, board.respond]
+claim never uses owner.make_change except [owner.carry_out]
 claim never uses Bench.add except [owner.make_change]
 claim never uses Bench.replace except [owner.make_change]
 claim never uses Bench.remove except [owner.make_change]
@@ -67,7 +69,9 @@ fn main() {
   options = cli.read<Options>("jury")
   tokens = owner_tokens.from_env()
   folder: Path = options.data?.path() else "data"
-  with saved_state.Store = database.open_in(folder, saved_state.Options {}), Places = Roster.new() {
+  with saved_state.Store = database.open_in(folder, saved_state.Options {}),
+      Places = Roster.new(),
+      Arrivals = Counter.new() {
     database.upkeep().run(() => run_listener(options.listen, tokens))
   }
 }

@@ -1301,17 +1301,17 @@ test "boards that race with a swap keep a confirmed verdict, and no ticket for a
   })
 }
 
-test "two swaps that race both happen, one after the other" {
+test "two swaps that race both happen, unless the newer connection's goes first" {
   with_ring(() => {
     sign_in_owner("again")
     (first, second) = simulate(
       only: [],
       () => tasks.all(() => send("owner", "SWAP ada bo"), () => send("again", "SWAP bo cy")),
     )
-    expect first == "OK" and second == "OK"
-    expect wires()
-      .trim_prefix("OK 5/wiring listed/") is "ada tests bo/bo tests di/cy tests ada/di tests cy"
-        | "ada tests di/bo tests cy/cy tests ada/di tests bo"
+    expect second == "OK"
+    found = "{first}/{wires().trim_prefix("OK 5/wiring listed/")}"
+    expect found == "OK/ada tests bo/bo tests di/cy tests ada/di tests cy"
+      or found == "ERR stale/ada tests cy/bo tests di/cy tests bo/di tests ada"
   })
 }
 

@@ -1,13 +1,19 @@
 // The commands of the bench's owner. README.md lists them.
+import ./arrivals { Arrival }
 import ./bench { Bench, Board, Name }
 import ./board_keys
+import ./cutoffs { Cutoffs }
 import ./evidence { FaultLimit }
 import ./rejection { Rejection }
 import ./reports
 import ./state
 
-// Carries out a request, and returns the reply.
-pub fn respond(words: [Str]) -> Text {
+// Carries out a request from the connection with this number, and returns the reply.
+pub fn respond(arrival: Arrival, words: [Str]) -> Text {
+  claim before carry_out(_, _, used_arrival, used_words) {
+    used_arrival == arrival and used_words == words
+  }
+
   claim before make_change(_, used_words) { used_words == words }
   claim before answer(_, used_words) { used_words == words }
   claim if succeeds and asks_for_change(words) {
@@ -31,7 +37,7 @@ pub fn respond(words: [Str]) -> Text {
       "ADD" | "REPLACE" | "REMOVE" | "LIMIT" | "RETEST" | "WIRE" | "CUT" | "SWAP" | "WIRING",
       ..,
     ] => {
-      state.change(bench => make_change(edit bench, words))
+      state.change((bench, cutoffs) => carry_out(edit bench, edit cutoffs, arrival, words))
       "OK"
     }
     ["STATUS" | "EXPLAIN" | "SUGGEST" | "VERDICTS" | "WIRES" | "TOLERANCE", ..] =>
@@ -47,6 +53,26 @@ spec fn asks_for_change(words: [Str]) -> Bool {
 
 spec fn asks_question(words: [Str]) -> Bool {
   words is ["STATUS" | "EXPLAIN" | "SUGGEST" | "VERDICTS" | "WIRES" | "TOLERANCE", ..]
+}
+
+// A second SWAP undoes the first. So one that was held up mustn't run once the owner has moved to a
+// newer connection, where it may have been resent.
+fn carry_out(edit bench: Bench, edit cutoffs: Cutoffs, arrival: Arrival, words: [Str]) {
+  claim if words is ["SWAP", ..] and arrival < (old cutoffs).newest_changer {
+    fails :stale and identical(bench, old bench)
+  } else {
+    make_change.calls.size == 1 and succeeds == (make_change returned _)
+  }
+
+  claim if succeeds {
+    cutoffs.newest_changer == max((old cutoffs).newest_changer, arrival)
+  } else {
+    identical(bench, old bench) and identical(cutoffs, old cutoffs)
+  }
+
+  if words is ["SWAP", ..] and arrival < cutoffs.newest_changer { fail Rejection.stale }
+  make_change(edit bench, words)
+  cutoffs.note_change_on(arrival)
 }
 
 fn make_change(edit bench: Bench, words: [Str]) {

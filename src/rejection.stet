@@ -7,7 +7,7 @@ pub type Rejection =
   | exists   // A board already has that name.
   | missing  // No board has that name.
   | taken    // Another board has that key.
-  | stale    // This board has no test with that ticket.
+  | stale    // This board has no test with that ticket, or a SWAP came on an outdated connection.
   | full     // The bench has no free seat.
 
 // After these, the client's later lines mustn't run as commands. It may be speaking another

@@ -5,10 +5,20 @@ import server/saved_state
 import server/store
 import ./bench { Bench }
 import ./board_keys { KeyHash }
+import ./cutoffs { Cutoffs }
 import ./rejection { Rejection }
 import ./seats { Seat }
 
-pub type State { bench: Bench = Bench.new() }
+pub type State {
+  bench: Bench = Bench.new(),
+  // The cutoffs have to change in step with the bench, but mustn't outlive the connections that
+  // they're about. Only a table can be left unsaved, so this one holds them as its only row.
+  unsaved: store.Table<Int, Cutoffs, store.Unsaved> = store.Table(),
+}
+
+const only_row = 0
+
+fn State.cutoffs(self) -> Cutoffs { @unsaved.get(only_row) else Cutoffs.new() }
 
 pub State is store.Tables
 
@@ -19,12 +29,19 @@ pub State is saved_state.Stored {
 
 pub const database = saved_state.Database<State>.new()
 
-// Runs `apply` on a draft of the bench, and returns once its edits are on disk. If it fails,
-// they're discarded.
-pub fn change<T: Copy + Owned>(apply: pure fn(edit Bench) -> T fails Rejection uses nothing) -> T {
+// Runs `apply` on a draft of the bench and the cutoffs, and returns once the bench is on disk. If
+// it fails, its edits to both are discarded.
+pub fn change<T: Copy + Owned>(
+  apply: pure fn(edit Bench, edit Cutoffs) -> T fails Rejection uses nothing,
+) -> T {
   claim if succeeds { saved_state.Database.change returned _ }
 
-  database.change(rules.no_caller(), (state, _) => apply(edit state.bench))
+  database.change(rules.no_caller(), (state, _) => {
+    var cutoffs = state.cutoffs()
+    outcome = apply(edit state.bench, edit cutoffs)
+    state.unsaved.put(only_row, cutoffs)
+    outcome
+  })
 }
 
 // Runs `ask` on the saved bench, while other connections carry on.

@@ -5,6 +5,7 @@ import tasks
 import server/auth_throttle
 import server/config
 import server/listener
+import ./arrivals { Arrival, Arrivals }
 import ./board
 import ./board_keys { KeyHash }
 import ./owner
@@ -25,7 +26,7 @@ pub const options: listener.Options = listener.Options {
   limits: tasks.Limits { cpu: :per_slice(10s), memory: 16 << 20 },
 }
 
-type Caller = owner | board(key: KeyHash, seat: Seat)
+type Caller = owner(Arrival) | board(key: KeyHash, seat: Seat)
 
 pub fn handle_connection(edit connection: listener.Connection, owner_tokens: config.Tokens) {
   serve(edit connection, owner_tokens) catch e {
@@ -41,11 +42,18 @@ pub fn handle_connection(edit connection: listener.Connection, owner_tokens: con
 }
 
 fn serve(edit connection: listener.Connection, owner_tokens: config.Tokens) {
+  // A connection is numbered before it's read, since a sign-in can be held up too.
+  claim before read_request(_) { Arrivals.next called }
+  claim before owner.respond(used, _) {
+    every Arrivals.next() returned given { given == used }
+  }
+
+  arrival = Arrivals.next()
   greeting = read_request(edit connection)
-  caller = sign_in(connection.socket, greeting.words().list(), owner_tokens)
+  caller = sign_in(connection.socket, arrival, greeting.words().list(), owner_tokens)
   connection.evict_when_full = :never  // Only a caller that hasn't signed in gives way to others.
   match caller {
-    :owner => answer_requests(edit connection, caller)
+    :owner(_) => answer_requests(edit connection, caller)
     :board(_, seat) => places.hold(seat, () => answer_requests(edit connection, caller))
   }
 }
@@ -73,17 +81,22 @@ fn read_request(edit connection: listener.Connection) -> Text {
   connection.read_line(max_line_size).into_text() else fail Rejection.unknown
 }
 
-fn sign_in(socket: net.Conn, words: [Str], owner_tokens: config.Tokens) -> Caller {
+fn sign_in(
+  socket: net.Conn,
+  arrival: Arrival,
+  words: [Str],
+  owner_tokens: config.Tokens,
+) -> Caller {
   claim if succeeds and result is :board(hash, _) {
     words is ["BOARD", key] and board_keys.hash_of(key) == hash
   }
 
-  claim if succeeds and result is :owner { auth_throttle.verify_token_text returned :valid(_) }
+  claim if succeeds and result is :owner(_) { auth_throttle.verify_token_text returned :valid(_) }
   claim before auth_throttle.verify_token_text(_, token, _) { words == ["OWNER", token] }
 
   match words {
     ["OWNER", token] => match auth_throttle.verify_token_text(socket, token, owner_tokens) {
-      :valid(_) => :owner
+      :valid(_) => :owner(arrival)
       :invalid => fail Rejection.denied
       :try_later => fail Rejection.busy
     }
@@ -97,7 +110,7 @@ fn sign_in(socket: net.Conn, words: [Str], owner_tokens: config.Tokens) -> Calle
 
 fn respond(caller: Caller, words: [Str]) -> Text {
   match caller {
-    :owner => owner.respond(words)
+    :owner(arrival) => owner.respond(arrival, words)
     :board(key, _) => board.respond(key, words)
   }
 }
