@@ -38,6 +38,9 @@ it has told the truth. A test is *possible* if the wiring is `ALL`, or its wire 
 17. If the owner follows README.md's check after an unanswered `SWAP`, the wires trade exactly once,
     however late the first one arrives.
 
+A restored copy of the data, or a file that was cut short, takes the bench back in time. The rules
+about tickets then hold only if every board has dropped its own, as README.md says.
+
 ## Other rules
 The owner has decided these:
 - A board is healthy or faulty for a whole round: until it's replaced, or until `RETEST`.

@@ -129,7 +129,8 @@ possible again and has no verdict, it can be handed out under a new ticket. `REP
 board's wires, and a board that's added has none.
 
 A bench that was saved before there was wiring opens as `ALL`, with no wires. The older server
-refuses data that has wiring, so copy the folder first if you may want to go back.
+refuses data that has wiring, so [copy the folder](#copying-and-restoring-the-data) first if you may
+want to go back.
 
 ### Trading sockets
 If the wires are fixed to the sockets, a quick way to give a board new neighbors is to have it trade
@@ -169,6 +170,24 @@ The check has limits:
 - **Other changes that got no reply can still run late,** even after a later one has got `OK`. A
   late `CUT` can take away a wire that you've since listed, and a late `LIMIT`, even the one in
   step 2, can bring back an old limit.
+
+## Copying and restoring the data
+**Stop the server before you copy, move or restore its data folder,** and wait for it to exit.
+
+The server can't know that it's running on a copy, so it hands out again the ticket numbers that
+were used after the copy was made. A board's old report could then count for a different test, and
+clear a broken board or condemn a healthy one. To restore a copy safely:
+1. Stop the server, and put the copy in place of the whole folder.
+2. **Have every board drop its tickets,** along with any test that it's running and any report that
+   it means to send or resend. That includes a board that's switched off, if it remembers them.
+3. Only then start the server.
+
+The boards, keys, limit, wiring and verdicts are then as they were when the copy was made. If the
+real bench has changed since, send those changes again, and then `RETEST`.
+
+**A data file that's cut short after a crash can open as an older bench,** with only a line in the
+log to say so. Changes that were confirmed are then gone, and ticket numbers are used again. So if
+the folder may have been damaged, or only partly copied, treat it as a restored copy.
 
 ## What's proved
 These hold for any bench and any verdicts.
