@@ -1474,6 +1474,49 @@ test "a swap is still stale after the disk has failed and recovered" {
   })
 }
 
+// ## Leftover connections
+
+fn is_shut_out(connection: Str) -> Bool {
+  reply = write_bytes(connection, "NEXT\n", 10s)
+  reply.bytes() == "ERR denied\n" and reply.is_closed()
+}
+
+test "a board that's added back signs in again, and then loses no connection to another" {
+  (first, second) = each(("bo", "ada"), ("ada", "bo"))
+  with_three_boards(() => {
+    command(["REMOVE ada", "REMOVE bo"])
+    for name in [first, second] { command(["ADD {name} {key_of(name)}"]) }
+    expect is_shut_out("ada")
+
+    expect send("ada again", "BOARD {key_of("ada")}") == "OK"
+    expect send("ada again", "NEXT") == "TEST 1 bo"
+    for number in 1..=4 { expect send("bo {number}", "BOARD {key_of("bo")}") == "OK" }
+    expect send("ada again", "REPORT 1 PASS") == "OK"
+    expect send("owner", "VERDICTS") == "OK 1\nada passed bo"
+  })
+}
+
+test "a connection stays shut out when its key comes back to the bench" {
+  (own, other, spare) = (key_of("ada"), key_of("bo"), key_of("nobody"))
+  requests = each(
+    "REMOVE ada/ADD ava {own}",
+    "REPLACE ada {spare}/REPLACE bo {own}/REPLACE ada {other}",
+    "REPLACE ada {spare}/REPLACE ada {own}",
+  )
+  with_three_boards(() => {
+    command(requests.split('/').list())
+    expect is_shut_out("ada")
+  })
+}
+
+test "a replacement that keeps the key, or is rejected, keeps the connections" {
+  (holder, reply) = each(("ada", "OK"), ("bo", "ERR taken"))
+  with_three_boards(() => {
+    expect send("owner", "REPLACE ada {key_of(holder)}") == reply
+    expect send("ada", "NEXT") == "TEST 1 bo"
+  })
+}
+
 // ## The owner's tokens
 
 // Returns whether the server starts with this OWNER_TOKENS. If it does, each of these tokens has to
