@@ -1517,6 +1517,51 @@ test "a replacement that keeps the key, or is rejected, keeps the connections" {
   })
 }
 
+test "a board that signs in as it's removed and added back still works on only four connections" {
+  with_three_boards(() => {
+    racers = List.filled_by(4, number => "racer {number}")
+    requests = ["REMOVE ada", "REMOVE bo", "ADD bo {key_of("bo")}", "ADD ada {key_of("ada")}"]
+    (greetings, _) = simulate(
+      only: [],
+      () => tasks.all(
+        () => tasks.map(racers, name => send(name, "BOARD {key_of("ada")}")),
+        () => for request in requests { command([request]) },
+      ),
+    )
+    for number in 0..4 { expect send("ada {number}", "BOARD {key_of("ada")}") == "OK" }
+    for at, name in racers {
+      expect greetings[at] == "ERR denied" or not is_open(name) or is_shut_out(name)
+    }
+
+    for number in 0..4 { expect send("bo {number}", "BOARD {key_of("bo")}") == "OK" }
+    for number in 0..4 { expect send("ada {number}", "NEXT") == "TEST 1 bo" }
+  })
+}
+
+test "a board that signs in while its new key is still being saved is shut out too" {
+  with_three_boards(() => {
+    set_disk_fault(:slow(2s))
+    expect write_bytes("owner", "REPLACE ada {key_of("new-ada")}\n", 200ms).bytes() == ""
+    expect send("ada again", "BOARD {key_of("ada")}") == "OK"
+    expect write_bytes("owner", "", 10s).bytes() == "OK\n"
+
+    command(["REPLACE ada {key_of("ada")}"])
+    expect is_shut_out("ada again")
+  })
+}
+
+test "a change that can't be saved shuts nobody out, and lets nobody back in" {
+  with_three_boards(() => {
+    command(["REMOVE bo", "ADD bo {key_of("bo")}"])
+    set_disk_fault(each(:full, :error))
+    expect send("owner", "REPLACE ada {key_of("new-ada")}") == "ERR down"
+
+    set_disk_fault(:ok)
+    expect send("ada", "NEXT") == "TEST 1 bo"
+    expect is_shut_out("bo")
+  })
+}
+
 // ## The owner's tokens
 
 // Returns whether the server starts with this OWNER_TOKENS. If it does, each of these tokens has to
@@ -1614,7 +1659,7 @@ fn Session.ask_as_owner(edit self, request: Str) {
 fn Session.ask_as_board(edit self, key: Str, request: Str) -> Text {
   if not @signed_in.has(key) {
     greeting = send(key, "BOARD {key}")
-    expect greeting == if @model.holder_of(key) is none { "ERR denied" } else { "OK" }
+    @model.check_sign_in(key, key, greeting)
     if greeting != "OK" { return greeting }
     @signed_in.add(key)
   }
@@ -1689,5 +1734,40 @@ test "through every command and crashes between them, each reply is the model's"
         session.ask_as_owner(question)
       }
     }
+  })
+}
+
+// Sends NEXT, and returns whether the connection still works. Only one that shouldn't work may have
+// been closed.
+fn Session.try_connection(edit self, connection: Str) -> Bool {
+  should_work = @model.working.has(connection)
+  if should_work or is_open(connection) {
+    @model.check_board(connection, "NEXT", send(connection, "NEXT"))
+  }
+
+  should_work
+}
+
+test "however keys move, each board works on just its own four newest connections" (seed: u64) {
+  with_server(() => {
+    var session = Session { rng: random.new(seed) }, connections = List<Text>()
+    session.connect_as_owner()
+    for step in 0..80 {
+      (name, key) = (session.pick(session_names[..3]), session.pick(session_keys[..4]))
+      match session.rng.below(12) {
+        0..=2 => session.ask_as_owner("ADD {name} {key}")
+        3..=5 => session.ask_as_owner("REPLACE {name} {key}")
+        6 => session.ask_as_owner("REMOVE {name}")
+        7 => connections.retain(connection => session.try_connection(connection))
+        else => for number in 0..=session.rng.below(4) {
+          connection = "board {step}.{number}"
+          greeting = send(connection, "BOARD {key}")
+          session.model.check_sign_in(connection, key, greeting)
+          if greeting == "OK" { connections.push(connection) }
+        }
+      }
+    }
+
+    for connection in connections { _ = session.try_connection(connection) }
   })
 }

@@ -14,13 +14,12 @@ pub type Model {
   wires: List<Pair> = [],
   mode: Text = "all",
   changers: Set<Int> = Set(),  // the owner's connections on which a change has got OK
+  pub readonly working: Map<Text, Text> = Map(),  // each working connection's board, oldest first
 }
 
 pub fn Model.new() -> Model { Model {} }
 
-pub fn Model.holder_of(self, key: Str) -> Text? {
-  @keys.keys().first_where(name => @keys[name] == key)
-}
+fn Model.holder_of(self, key: Str) -> Text? { @keys.keys().first_where(name => @keys[name] == key) }
 
 // Checks the reply to one of the owner's requests, and makes any change that it asked for. A
 // connection that was opened later has a higher number.
@@ -71,9 +70,18 @@ fn Model.check_change(edit self, request: Str, reply: Str) {
 
 fn Model.is_possible(self, pair: Pair) -> Bool { @mode == "all" or @wires.has(pair) }
 
-// The same, for a request from the board that signed in with this key.
-pub fn Model.check_board(edit self, key: Str, request: Str, reply: Str) {
-  match (@holder_of(key), request.words().list()) {
+// A board's fifth connection ends its oldest, and never another board's.
+pub fn Model.check_sign_in(edit self, connection: Str, key: Str, reply: Str) {
+  expect reply == if @holder_of(key) is none { "ERR denied" } else { "OK" }
+  name = @holder_of(key) else return
+  own = @working.keys().filter(other => @working[other] == name)
+  if own.size == 4 { @working.retain((other, _) => other != own[0]) }
+  @working[connection] = name
+}
+
+// Checks the reply to a request on a connection that has signed in as a board.
+pub fn Model.check_board(edit self, connection: Str, request: Str, reply: Str) {
+  match (@working.get(connection), request.words().list()) {
     (none, _) => expect reply == "ERR denied"
     (some(name), ["NEXT"]) => @check_next(name, reply)
     (some(name), ["REPORT", ticket, outcome]) =>
@@ -93,8 +101,11 @@ fn Model.remove(edit self, name: Str) -> Text {
   if @keys.swap_remove(name) is none { return "ERR missing" }
   @forget(name)
   @wires.retain(pair => pair.tester != name and pair.subject != name)
+  @shut_out(name)
   "OK"
 }
+
+fn Model.shut_out(edit self, name: Str) { @working.retain((_, board) => board != name) }
 
 fn Model.forget(edit self, name: Str) {
   @said.retain(each => each.pair.tester != name and each.pair.subject != name)
@@ -105,6 +116,7 @@ fn Model.replace(edit self, name: Str, key: Str) -> Text {
   if not @keys.has(name) { return "ERR missing" }
   if @holder_of(key) is some(holder) and holder != name { return "ERR taken" }
   @forget(name)
+  if @keys[name] != key { @shut_out(name) }
   @keys[name] = key
   "OK"
 }
