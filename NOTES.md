@@ -20,8 +20,8 @@ it has told the truth. A test is *possible* if the wiring is `ALL`, or its wire 
    there is one. `NEXT` and `SUGGEST` pick among the possible tests, and `SUGGEST WIRE` among the
    rest.
 7. Whatever the server has confirmed survives a crash or a power cut.
-8. No board holds more than four connections, and nobody who has signed in loses a connection because
-   of another board.
+8. However boards are removed, added or given new keys, no board works on more than four connections,
+   and nobody who has signed in loses a working connection because of another board.
 9. Nothing that was handed out or reported before a confirmed `RETEST` ever counts after it, even
    after a crash.
 10. Only the owner can start a new round, and it changes no board, key or limit.
@@ -64,8 +64,6 @@ The rest are ours:
 - While no explanation fits, boards are told to wait, but their reports are still recorded.
 - Changing the limit keeps every verdict.
 - `SUGGEST WIRE` names no test that has a verdict, even if its wire has since been cut.
-- `REPLACE` may keep the key, as after a repair. If the key changes or the board is removed, the old
-  board is shut out at its next request, valid or not, even on a connection that it had open.
 - For a stale `SWAP`, a connection counts as opened when the server takes it up, not when it signs in.
 - A request that's cut off isn't run. Nor is one that takes over 30 seconds to arrive, and its
   connection is closed.
@@ -73,5 +71,5 @@ The rest are ours:
 - No reply, log line or saved file has a board's key or the owner's token.
 - A connection that's silent for ten minutes is closed. There's room for 256, and when they're all
   taken, a newcomer displaces one that hasn't signed in after five seconds, or sooner in a flood.
-- Connections that a removed or replaced board left open count toward the four of the next board in
-  its seat, and give way first.
+- Connections that are left open when a board is removed or its key changes count toward the four of
+  the next board in its seat, and give way first. Their next request is denied, valid or not.

@@ -74,6 +74,10 @@ out.
 Send `ADD` or `REPLACE` **after** the new board is wired in and running. Otherwise its neighbors may
 test the old board or an empty socket, and hold that against the new one.
 
+Once a board is removed or its key changes, each connection that it had signed in gets `ERR denied`
+at its next request, even if that key is by then back on the bench. The board just signs in again.
+A `REPLACE` that keeps the key keeps the connections.
+
 **A diagnosis holds only if no board broke or was fixed between its tests.** The server can't always
 notice when one did: a board that breaks after passing may stay cleared, and a healthy one may be
 condemned in its place. No test is repeated unless you ask. So send `RETEST` whenever a board may

@@ -1,6 +1,6 @@
 // The commands of a board. README.md lists them.
 import ./bench { Bench, Ticket }
-import ./board_keys { KeyHash }
+import ./cutoffs { Badge, Cutoffs }
 import ./diagnosis { diagnose }
 import ./evidence { Outcome, Test }
 import ./planning
@@ -10,8 +10,11 @@ import ./state
 import ./tolerance { tolerance_of }
 
 // Carries out a request, and returns the reply.
-pub fn respond(key: KeyHash, words: [Str]) -> Text {
-  claim before carry_out(_, used_key, used_words) { used_key == key and used_words == words }
+pub fn respond(badge: Badge, words: [Str]) -> Text {
+  claim before carry_out(_, _, used_badge, used_words) {
+    used_badge == badge and used_words == words
+  }
+
   claim if succeeds {
     state.change returned _ and any carry_out(_, _, _) returned reply { reply == result }
   }
@@ -20,44 +23,39 @@ pub fn respond(key: KeyHash, words: [Str]) -> Text {
   claim state.change.calls.size == 1
   claim if state.change returned _ { succeeds }
 
-  state.change((bench, _) => carry_out(edit bench, key, words))
+  state.change((bench, cutoffs) => carry_out(edit bench, cutoffs, badge, words))
 }
 
-// The key is looked up first in each request, since a connection can outlive its board.
-fn carry_out(edit bench: Bench, key: KeyHash, words: [Str]) -> Text {
+// The badge is checked first in each request, since a connection can outlive its board.
+fn carry_out(edit bench: Bench, cutoffs: Cutoffs, badge: Badge, words: [Str]) -> Text {
   // Whatever a board sends, it speaks only for itself.
   claim bench.has_same_setup(old bench)
-  claim every seat, board in (old bench).boards {
-    if board.key == key { spoke_only_for(seat, old bench, bench) }
-  }
-
-  claim (fails :denied) == every _, board in (old bench).boards { board.key != key }
+  claim spoke_only_for(badge.seat, old bench, bench)
+  claim (fails :denied) == not cutoffs.honors(old bench, badge)
   claim if fails { identical(bench, old bench) }
 
-  // Each command is carried out for the board that has the key.
-  claim every seat, board in (old bench).boards {
-    if board.key == key {
-      match words {
-        ["NEXT"] => succeeds and was_given_best_test(seat, old bench, bench, result)
-        ["REPORT", number, "PASS" | "FAIL"] if number.parse_digits(10) is some(ticket) => {
-          spec outcome: Outcome = if words[2] == "PASS" { :passed } else { :failed }
-          if (old bench).assignments.get(Ticket(ticket))?.tester == seat {
-            succeeds and result == "OK" and bench.has_recorded(old bench, Ticket(ticket), outcome)
-          } else {
-            fails :stale
-          }
+  // Each command is carried out for the board that the badge was given to.
+  claim if cutoffs.honors(old bench, badge) {
+    match words {
+      ["NEXT"] => succeeds and was_given_best_test(badge.seat, old bench, bench, result)
+      ["REPORT", number, "PASS" | "FAIL"] if number.parse_digits(10) is some(ticket) => {
+        spec outcome: Outcome = if words[2] == "PASS" { :passed } else { :failed }
+        if (old bench).assignments.get(Ticket(ticket))?.tester == badge.seat {
+          succeeds and result == "OK" and bench.has_recorded(old bench, Ticket(ticket), outcome)
+        } else {
+          fails :stale
         }
-        ["NEXT" | "REPORT", ..] => fails :bad
-        else => fails :unknown
       }
+      ["NEXT" | "REPORT", ..] => fails :bad
+      else => fails :unknown
     }
   }
 
-  seat = bench.seat_with_key(key) else fail Rejection.denied
+  if cutoffs.badge_for(bench, badge.key) != badge { fail Rejection.denied }
   match words {
-    ["NEXT"] => next_test(edit bench, seat)
+    ["NEXT"] => next_test(edit bench, badge.seat)
     ["REPORT", ticket, outcome] => {
-      bench.record(seat, parse_ticket(ticket), parse_outcome(outcome))
+      bench.record(badge.seat, parse_ticket(ticket), parse_outcome(outcome))
       "OK"
     }
     ["NEXT" | "REPORT", ..] => fail Rejection.bad

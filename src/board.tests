@@ -2,6 +2,7 @@
 // knows the boards by name and tries every set of them.
 import sim
 import ./bench { Board }
+import ./board_keys
 import ./reports
 
 const names: List<Text> = ["a", "b", "c", "d", "e"]

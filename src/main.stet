@@ -13,6 +13,7 @@ import server/saved_state
 import ./arrivals { Arrivals, Counter }
 import ./bench { Bench }
 import ./board
+import ./cutoffs { Cutoffs }
 import ./owner
 import ./owner_tokens
 import ./places { Places, Roster }
@@ -24,15 +25,23 @@ claim before owner.respond(_, _) inside talk.serve {
   auth_throttle.verify_token_text returned :valid(_)
 }
 
-// A board's command runs under the key that its connection signed in with.
-claim before board.respond(key, _) inside talk.serve {
-  any talk.sign_in(_, _, _, _) returned caller { caller is :board(given, _) and given == key }
+// A board's command runs under the badge that its connection got by signing in.
+claim before board.respond(badge, _) inside talk.serve {
+  any talk.sign_in(_, _, _, _) returned caller { caller is :board(given) and given == badge }
 }
 
-// Only those commands call `change`, or the methods that edit the bench.
+// That connection has taken a place, which is one of that badge's seat.
+claim before board.respond(_, _) inside talk.serve { Roster.admit called }
+
+claim before Roster.admit(_, seat, _) inside talk.serve {
+  any talk.sign_in(_, _, _, _) returned caller { caller is :board(badge) and badge.seat == seat }
+}
+
+// Only those commands call `change`, or the methods that edit the bench and the cutoffs.
 claim never uses saved_state.Database.change except [state.change]
 claim never uses state.change except [owner.respond, board.respond]
 claim never uses owner.make_change except [owner.carry_out]
+claim never uses Cutoffs.note_change except [owner.carry_out]
 claim never uses Bench.add except [owner.make_change]
 claim never uses Bench.replace except [owner.make_change]
 claim never uses Bench.remove except [owner.make_change]

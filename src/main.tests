@@ -965,7 +965,8 @@ test "a wire stays until it's cut, or one of its boards is removed" {
 
     command(["REMOVE bo", "ADD bo {key_of("bo")}"])
     expect wires() == "OK 4/wiring listed/ada tests cy/bo tests/cy tests"
-    for name in ["bo", "cy"] { expect send(name, "NEXT") == "WAIT" }
+    expect send("bo again", "BOARD {key_of("bo")}") == "OK"
+    for name in ["bo again", "cy"] { expect send(name, "NEXT") == "WAIT" }
 
     command(["WIRING ALL", "CUT ada cy bo cy"])
     expect wires() == no_wires

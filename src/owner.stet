@@ -65,14 +65,15 @@ fn carry_out(edit bench: Bench, edit cutoffs: Cutoffs, arrival: Arrival, words: 
   }
 
   claim if succeeds {
-    cutoffs.newest_changer == max((old cutoffs).newest_changer, arrival)
+    cutoffs.has_noted(old cutoffs, arrival, (old bench).boards, bench.boards)
   } else {
     identical(bench, old bench) and identical(cutoffs, old cutoffs)
   }
 
   if words is ["SWAP", ..] and arrival < cutoffs.newest_changer { fail Rejection.stale }
+  boards_before = bench.boards
   make_change(edit bench, words)
-  cutoffs.note_change_on(arrival)
+  cutoffs.note_change(arrival, boards_before, bench.boards)
 }
 
 fn make_change(edit bench: Bench, words: [Str]) {

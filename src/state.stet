@@ -5,9 +5,8 @@ import server/saved_state
 import server/store
 import ./bench { Bench }
 import ./board_keys { KeyHash }
-import ./cutoffs { Cutoffs }
+import ./cutoffs { Badge, Cutoffs }
 import ./rejection { Rejection }
-import ./seats { Seat }
 
 pub type State {
   bench: Bench = Bench.new(),
@@ -50,4 +49,7 @@ pub fn query<T: Copy + Owned>(ask: pure fn(Bench) -> T fails Rejection uses noth
   cores.compute(() => ask(saved.bench)) else fail Rejection.busy
 }
 
-pub fn seat_with_key(key: KeyHash) -> Seat? { database.state().bench.seat_with_key(key) }
+pub fn badge_for(key: KeyHash) -> Badge? {
+  saved = database.state()
+  saved.cutoffs().badge_for(saved.bench, key)
+}

@@ -7,11 +7,11 @@ import server/config
 import server/listener
 import ./arrivals { Arrival, Arrivals }
 import ./board
-import ./board_keys { KeyHash }
+import ./board_keys
+import ./cutoffs { Badge }
 import ./owner
 import ./places
 import ./rejection { Rejection }
-import ./seats { Seat }
 import ./state
 
 const max_line_size = 256
@@ -26,7 +26,7 @@ pub const options: listener.Options = listener.Options {
   limits: tasks.Limits { cpu: :per_slice(10s), memory: 16 << 20 },
 }
 
-type Caller = owner(Arrival) | board(key: KeyHash, seat: Seat)
+type Caller = owner(Arrival) | board(Badge)
 
 pub fn handle_connection(edit connection: listener.Connection, owner_tokens: config.Tokens) {
   serve(edit connection, owner_tokens) catch e {
@@ -54,7 +54,7 @@ fn serve(edit connection: listener.Connection, owner_tokens: config.Tokens) {
   connection.evict_when_full = :never  // Only a caller that hasn't signed in gives way to others.
   match caller {
     :owner(_) => answer_requests(edit connection, caller)
-    :board(_, seat) => places.hold(seat, () => answer_requests(edit connection, caller))
+    :board(badge) => places.hold(badge.seat, () => answer_requests(edit connection, caller))
   }
 }
 
@@ -87,8 +87,8 @@ fn sign_in(
   words: [Str],
   owner_tokens: config.Tokens,
 ) -> Caller {
-  claim if succeeds and result is :board(hash, _) {
-    words is ["BOARD", key] and board_keys.hash_of(key) == hash
+  claim if succeeds and result is :board(badge) {
+    words is ["BOARD", key] and board_keys.hash_of(key) == badge.key
   }
 
   claim if succeeds and result is :owner(_) { auth_throttle.verify_token_text returned :valid(_) }
@@ -102,7 +102,7 @@ fn sign_in(
     }
     ["BOARD", key] => {
       hash = board_keys.hash_of(key) else fail Rejection.denied
-      :board(hash, state.seat_with_key(hash) else fail Rejection.denied)
+      :board(state.badge_for(hash) else fail Rejection.denied)
     }
     else => fail Rejection.denied
   }
@@ -111,7 +111,7 @@ fn sign_in(
 fn respond(caller: Caller, words: [Str]) -> Text {
   match caller {
     :owner(arrival) => owner.respond(arrival, words)
-    :board(key, _) => board.respond(key, words)
+    :board(badge) => board.respond(badge, words)
   }
 }
 
