@@ -1563,6 +1563,22 @@ test "a change that can't be saved shuts nobody out, and lets nobody back in" {
   })
 }
 
+// ## Which keys are accepted
+
+test "neither of the owner's tokens can be made a board's key" {
+  with_three_boards(() => {
+    expect send("ada", "NEXT") == "TEST 1 bo"
+    expect send("ada", "REPORT 1 FAIL") == "OK"
+    for token in [owner_token, spare_token] {
+      expect send("owner", "ADD di {token}") == "ERR bad"
+      expect send("owner", "REPLACE ada {token}") == "ERR bad"
+      expect send("stranger {token}", "BOARD {token}") == "ERR denied"
+    }
+
+    expect send("owner", "VERDICTS") == "OK 1\nada failed bo"
+  })
+}
+
 // ## The owner's tokens
 
 // Returns whether the server starts with this OWNER_TOKENS. If it does, each of these tokens has to
