@@ -1582,7 +1582,7 @@ test "neither of the owner's tokens can be made a board's key" {
 // ## The owner's tokens
 
 // Returns whether the server starts with this OWNER_TOKENS. If it does, each of these tokens has to
-// sign in. If not, it has to say why, and do nothing else.
+// sign in, and be refused as a board's key. If not, it has to say why, and do nothing else.
 fn starts_with_setting(setting: Str, tokens: [Text]) -> Bool {
   server = start_command("OWNER_TOKENS={shlex.quote(setting)} --listen 127.0.0.1:8090 --data new")
   code = server.wait_for_exit(1s)
@@ -1592,6 +1592,10 @@ fn starts_with_setting(setting: Str, tokens: [Text]) -> Bool {
     for at, token in tokens {
       expect send("LF {at}", "OWNER {token}") == "OK"
       expect send("CR LF {at}", "OWNER {token}\r") == "OK"
+      expect send("LF {at}", "ADD {at} {token.first_bytes(100)}-") == "OK"
+      for request in ["ADD a {token}", "REPLACE {at} {token}"] {
+        expect send("LF {at}", request) == if request.size <= 256 { "ERR bad" } else { "ERR long" }
+      }
     }
   } else {
     expect code == 2 and server.stdout() == "" and not has_folder
@@ -1648,12 +1652,13 @@ test "however the tokens are written, they all sign in, or the server says why n
 // There are few of each, so that names and keys often clash, and are used again.
 const session_names: List<Text> = ["ada", "bo", "cy", "di", "ed"]
 const session_keys: List<Text> = List.filled_by(7, number => key_of("{number}"))
+const session_tokens: List<Text> = [owner_token, spare_token]
 
 // A board's connection is named by its key, and stays open after the board has gone. The owner's
 // are numbered in the order that they were opened.
 type Session {
   rng: random.Rng,
-  model: Model = Model.new(),
+  model: Model = Model.new(session_tokens),
   signed_in: Set<Text> = Set(),
   owners: List<Int> = [],
   owners_opened: Int = 0,
@@ -1708,7 +1713,7 @@ fn Session.edit_wires(edit self) {
 fn Session.take_a_step(edit self) {
   (name, key) = (@pick(session_names), @pick(session_keys))
   outcome = @pick(["PASS", "PASS", "FAIL"])
-  match @rng.below(42) {
+  match @rng.below(43) {
     0..=2 => @ask_as_owner("ADD {name} {key}")
     3..=4 => @ask_as_owner("REPLACE {name} {key}")
     5 => @ask_as_owner("REMOVE {name}")
@@ -1726,6 +1731,7 @@ fn Session.take_a_step(edit self) {
     20..=21 => @ask_as_owner(@pick(["WIRING ALL", "WIRING LISTED", "WIRING LISTED"]))
     22..=25 => @ask_as_owner("SWAP {name} {@pick(session_names)}")
     26..=27 => @connect_as_owner()
+    28 => @ask_as_owner("{@pick(["ADD", "REPLACE"])} {name} {@pick(session_tokens)}")
     else => {
       reply = @ask_as_board(key, "NEXT")
       if reply.words().list() is ["TEST", ticket, _] {

@@ -6,6 +6,7 @@ data Pair { tester: Text, subject: Text }
 data Said { pair: Pair, is_failure: Bool }
 
 pub type Model {
+  tokens: List<Text>,
   pub readonly keys: Map<Text, Text> = Map(),  // by the board's name
   limit: Int = 3,
   tickets: Map<Int, Pair> = Map(),
@@ -17,7 +18,7 @@ pub type Model {
   pub readonly working: Map<Text, Text> = Map(),  // each working connection's board, oldest first
 }
 
-pub fn Model.new() -> Model { Model {} }
+pub fn Model.new(take tokens: List<Text>) -> Model { Model { tokens } }
 
 fn Model.holder_of(self, key: Str) -> Text? { @keys.keys().first_where(name => @keys[name] == key) }
 
@@ -44,6 +45,7 @@ pub fn Model.check_owner(edit self, connection: Int, request: Str, reply: Str) {
 
 fn Model.check_change(edit self, request: Str, reply: Str) {
   match request.words().list() {
+    ["ADD" | "REPLACE", _, key] if @tokens.has(key) => expect reply == "ERR bad"
     ["ADD", name, key] => expect reply == @add(name, key)
     ["REPLACE", name, key] => expect reply == @replace(name, key)
     ["REMOVE", name] => expect reply == @remove(name)
