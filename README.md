@@ -54,8 +54,8 @@ out.
 
 | The owner sends | What it does |
 |-|-|
-| `ADD name key` | Adds a board, up to 32 of them. A name has 1 to 32 of `a-z`, `0-9`, `-` and `_`. The key is a secret of at least 16 bytes, which you've put in that board alone |
-| `REPLACE name key` | Discards every verdict and ticket by or about the board, and gives it this key |
+| `ADD name key` | Adds a board, up to 32 of them. A name has 1 to 32 of `a-z`, `0-9`, `-` and `_`. The key is a secret of at least 16 bytes, which you've put in that board alone. It can't be one of the owner's tokens |
+| `REPLACE name key` | Discards every verdict and ticket by or about the board, and gives it this key, which may be the one that it had. The rules for a key are as in `ADD` |
 | `REMOVE name` | Discards the same, cuts every wire to or from the board, and takes it off the bench |
 | `LIMIT n` | Sets the fault limit, from 0 to 5. It starts at 3 |
 | `RETEST` | Starts a new round, by discarding every verdict and ticket. The boards, their keys, the limit, the wiring and open connections stay |

@@ -7,7 +7,6 @@ import net
 import system
 import tasks
 import server/auth_throttle
-import server/config
 import server/listener
 import server/saved_state
 import ./arrivals { Arrivals, Counter }
@@ -15,13 +14,13 @@ import ./bench { Bench }
 import ./board
 import ./cutoffs { Cutoffs }
 import ./owner
-import ./owner_tokens
+import ./owner_tokens { OwnerTokens }
 import ./places { Places, Roster }
 import ./state { database }
 import ./talk
 
 // An owner's command runs only on a connection whose token was accepted.
-claim before owner.respond(_, _) inside talk.serve {
+claim before owner.respond(_, _, _) inside talk.serve {
   auth_throttle.verify_token_text returned :valid(_)
 }
 
@@ -59,7 +58,7 @@ data Options is cli.Cli {
   data: cli.File?,      // the folder that holds the bench (data by default)
 }
 
-fn run_listener(address: net.Address, tokens: config.Tokens) {
+fn run_listener(address: net.Address, tokens: OwnerTokens) {
   has_listened = listener.serve(
     address.host,
     address.port,

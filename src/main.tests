@@ -1579,6 +1579,20 @@ test "neither of the owner's tokens can be made a board's key" {
   })
 }
 
+test "a board whose saved key is now an owner's token goes on working, and can get a new key" {
+  with_three_boards(() => {
+    send_sigterm()
+    start(["OWNER_TOKENS=me:{owner_token},careless:{key_of("ada")}"])
+    expect send("ada again", "BOARD {key_of("ada")}") == "OK"
+    expect send("ada again", "NEXT") == "TEST 1 bo"
+
+    sign_in_owner("after")
+    expect send("after", "REPLACE ada {key_of("ada")}") == "ERR bad"
+    expect send("ada again", "REPORT 1 PASS") == "OK"
+    expect send("after", "REPLACE ada {key_of("new-ada")}") == "OK"
+  })
+}
+
 // ## The owner's tokens
 
 // Returns whether the server starts with this OWNER_TOKENS. If it does, each of these tokens has to

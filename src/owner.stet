@@ -4,17 +4,18 @@ import ./bench { Bench, Board, Name }
 import ./board_keys
 import ./cutoffs { Cutoffs }
 import ./evidence { FaultLimit }
+import ./owner_tokens { OwnerTokens }
 import ./rejection { Rejection }
 import ./reports
 import ./state
 
 // Carries out a request from the connection with this number, and returns the reply.
-pub fn respond(arrival: Arrival, words: [Str]) -> Text {
-  claim before carry_out(_, _, used_arrival, used_words) {
+pub fn respond(arrival: Arrival, words: [Str], tokens: OwnerTokens) -> Text {
+  claim before carry_out(_, _, used_arrival, used_words, _) {
     used_arrival == arrival and used_words == words
   }
 
-  claim before make_change(_, used_words) { used_words == words }
+  claim before make_change(_, used_words, _) { used_words == words }
   claim before answer(_, used_words) { used_words == words }
   claim if succeeds and asks_for_change(words) {
     state.change returned _ and make_change returned _ and result == "OK"
@@ -37,7 +38,7 @@ pub fn respond(arrival: Arrival, words: [Str]) -> Text {
       "ADD" | "REPLACE" | "REMOVE" | "LIMIT" | "RETEST" | "WIRE" | "CUT" | "SWAP" | "WIRING",
       ..,
     ] => {
-      state.change((bench, cutoffs) => carry_out(edit bench, edit cutoffs, arrival, words))
+      state.change((bench, cutoffs) => carry_out(edit bench, edit cutoffs, arrival, words, tokens))
       "OK"
     }
     ["STATUS" | "EXPLAIN" | "SUGGEST" | "VERDICTS" | "WIRES" | "TOLERANCE", ..] =>
@@ -57,7 +58,13 @@ spec fn asks_question(words: [Str]) -> Bool {
 
 // A second SWAP undoes the first. So one that was held up mustn't run once the owner has moved to a
 // newer connection, where it may have been resent.
-fn carry_out(edit bench: Bench, edit cutoffs: Cutoffs, arrival: Arrival, words: [Str]) {
+fn carry_out(
+  edit bench: Bench,
+  edit cutoffs: Cutoffs,
+  arrival: Arrival,
+  words: [Str],
+  tokens: OwnerTokens,
+) {
   claim if words is ["SWAP", ..] and arrival < (old cutoffs).newest_changer {
     fails :stale and identical(bench, old bench)
   } else {
@@ -72,17 +79,17 @@ fn carry_out(edit bench: Bench, edit cutoffs: Cutoffs, arrival: Arrival, words: 
 
   if words is ["SWAP", ..] and arrival < cutoffs.newest_changer { fail Rejection.stale }
   boards_before = bench.boards
-  make_change(edit bench, words)
+  make_change(edit bench, words, tokens)
   cutoffs.note_change(arrival, boards_before, bench.boards)
 }
 
-fn make_change(edit bench: Bench, words: [Str]) {
+fn make_change(edit bench: Bench, words: [Str], tokens: OwnerTokens) {
   spec was = old bench
   claim if fails { identical(bench, was) }
   claim match words {
-    ["ADD", name, key] if parse_board(name, key) returns board =>
+    ["ADD", name, key] if parse_board(name, key, tokens) returns board =>
       succeeds == was.can_add(board) and (fails or bench.has_added(was, board))
-    ["REPLACE", name, key] if parse_board(name, key) returns board =>
+    ["REPLACE", name, key] if parse_board(name, key, tokens) returns board =>
       succeeds == was.can_replace(board) and (fails or bench.has_unseated(was, name, board))
     ["REMOVE", name] =>
       succeeds == was.has_board_named(name) and (fails or bench.has_unseated(was, name, none))
@@ -115,8 +122,8 @@ fn make_change(edit bench: Bench, words: [Str]) {
   }
 
   match words {
-    ["ADD", name, key] => bench.add(parse_board(name, key))
-    ["REPLACE", name, key] => bench.replace(parse_board(name, key))
+    ["ADD", name, key] => bench.add(parse_board(name, key, tokens))
+    ["REPLACE", name, key] => bench.replace(parse_board(name, key, tokens))
     ["REMOVE", name] => bench.remove(parse_name(name))
     ["LIMIT", limit] => bench.set_fault_limit(parse_fault_limit(limit))
     ["RETEST"] => bench.start_round()
@@ -168,12 +175,13 @@ fn parse_names(words: [Str]) -> List<Name> {
   words.map(word => parse_name(word))
 }
 
-fn parse_board(name: Str, key: Str) -> Board {
-  claim succeeds == (Name.of(name) is not none and key.size >= 16)
+fn parse_board(name: Str, key: Str, tokens: OwnerTokens) -> Board {
+  claim succeeds == (Name.of(name) is not none and key.size >= 16 and not tokens.has(key))
   claim if succeeds {
     result.name == name and board_keys.hash_of(key) == result.key
   }
 
+  if tokens.has(key) { fail Rejection.bad }  // The board could sign in as the owner.
   Board { name: parse_name(name), key: board_keys.hash_of(key) else fail Rejection.bad }
 }
 

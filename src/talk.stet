@@ -3,13 +3,13 @@ import error
 import net
 import tasks
 import server/auth_throttle
-import server/config
 import server/listener
 import ./arrivals { Arrival, Arrivals }
 import ./board
 import ./board_keys
 import ./cutoffs { Badge }
 import ./owner
+import ./owner_tokens { OwnerTokens }
 import ./places
 import ./rejection { Rejection }
 import ./state
@@ -28,8 +28,8 @@ pub const options: listener.Options = listener.Options {
 
 type Caller = owner(Arrival) | board(Badge)
 
-pub fn handle_connection(edit connection: listener.Connection, owner_tokens: config.Tokens) {
-  serve(edit connection, owner_tokens) catch e {
+pub fn handle_connection(edit connection: listener.Connection, tokens: OwnerTokens) {
+  serve(edit connection, tokens) catch e {
     match e {
       Rejection(reason) => connection.send("ERR {reason.name}\n")
       error.Error(failure) => {
@@ -41,29 +41,29 @@ pub fn handle_connection(edit connection: listener.Connection, owner_tokens: con
   }
 }
 
-fn serve(edit connection: listener.Connection, owner_tokens: config.Tokens) {
+fn serve(edit connection: listener.Connection, tokens: OwnerTokens) {
   // A connection is numbered before it's read, since a sign-in can be held up too.
   claim before read_request(_) { Arrivals.next called }
-  claim before owner.respond(used, _) {
+  claim before owner.respond(used, _, _) {
     every Arrivals.next() returned given { given == used }
   }
 
   arrival = Arrivals.next()
   greeting = read_request(edit connection)
-  caller = sign_in(connection.socket, arrival, greeting.words().list(), owner_tokens)
+  caller = sign_in(connection.socket, arrival, greeting.words().list(), tokens)
   connection.evict_when_full = :never  // Only a caller that hasn't signed in gives way to others.
   match caller {
-    :owner(_) => answer_requests(edit connection, caller)
-    :board(badge) => places.hold(badge.seat, () => answer_requests(edit connection, caller))
+    :owner(_) => answer_requests(edit connection, caller, tokens)
+    :board(badge) => places.hold(badge.seat, () => answer_requests(edit connection, caller, tokens))
   }
 }
 
 // Answers requests until one fails in a way that ends the connection.
-fn answer_requests(edit connection: listener.Connection, caller: Caller) {
+fn answer_requests(edit connection: listener.Connection, caller: Caller, tokens: OwnerTokens) {
   connection.send("OK\n")
   loop {
     request = read_request(edit connection)
-    reply = respond(caller, request.words().list()) catch e {
+    reply = respond(caller, request.words().list(), tokens) catch e {
       match e {
         Rejection(reason) if not reason.ends_connection() => "ERR {reason.name}"
         // A displaced connection or a shutdown is no fault of the disk's.
@@ -81,12 +81,7 @@ fn read_request(edit connection: listener.Connection) -> Text {
   connection.read_line(max_line_size).into_text() else fail Rejection.unknown
 }
 
-fn sign_in(
-  socket: net.Conn,
-  arrival: Arrival,
-  words: [Str],
-  owner_tokens: config.Tokens,
-) -> Caller {
+fn sign_in(socket: net.Conn, arrival: Arrival, words: [Str], tokens: OwnerTokens) -> Caller {
   claim if succeeds and result is :board(badge) {
     words is ["BOARD", key] and board_keys.hash_of(key) == badge.key
   }
@@ -95,7 +90,7 @@ fn sign_in(
   claim before auth_throttle.verify_token_text(_, token, _) { words == ["OWNER", token] }
 
   match words {
-    ["OWNER", token] => match auth_throttle.verify_token_text(socket, token, owner_tokens) {
+    ["OWNER", token] => match auth_throttle.verify_token_text(socket, token, tokens.for_sign_in) {
       :valid(_) => :owner(arrival)
       :invalid => fail Rejection.denied
       :try_later => fail Rejection.busy
@@ -108,9 +103,9 @@ fn sign_in(
   }
 }
 
-fn respond(caller: Caller, words: [Str]) -> Text {
+fn respond(caller: Caller, words: [Str], tokens: OwnerTokens) -> Text {
   match caller {
-    :owner(arrival) => owner.respond(arrival, words)
+    :owner(arrival) => owner.respond(arrival, words, tokens)
     :board(badge) => board.respond(badge, words)
   }
 }
