@@ -1109,19 +1109,26 @@ test "whatever fails, wires are listed all together or not at all, and confirmed
   })
 }
 
-// The last server that had no wiring saved this. On the bench of three, ada has failed bo under
-// ticket 1, and cy holds ticket 2, to test ada.
-const saved_before_wiring = embed "../test/before_wiring/"
-
-test "a bench that was saved before there was wiring carries on, with every test possible" {
+// Starts the server on these data files, and signs in the connection called "owner".
+fn with_saved_bench(files: [(Str, [u8])], scenario: fn()) {
   settings: List<Text> = ["--listen", "127.0.0.1:8090", "OWNER_TOKENS=me:{owner_token}"]
   scenarios.run(main, autostart: false, settings: settings, () => {
-    for (name, contents) in saved_before_wiring {
+    for (name, contents) in files {
       main_host().edit_disk(disk => disk.write_file("data/{name}", contents))
     }
 
     start([])
     sign_in_owner("owner")
+    scenario()
+  })
+}
+
+// The last server that had no wiring saved this. On the bench of three, ada has failed bo under
+// ticket 1, and cy holds ticket 2, to test ada.
+const saved_before_wiring = embed "../test/before_wiring/"
+
+test "a bench that was saved before there was wiring carries on, with every test possible" {
+  with_saved_bench(saved_before_wiring, () => {
     expect wires() == no_wires
     expect send("cy", "BOARD {key_of("cy")}") == "OK"
     expect send("cy", "REPORT 2 PASS") == "OK"
@@ -1590,6 +1597,32 @@ test "a board whose saved key is now an owner's token goes on working, and can g
     expect send("after", "REPLACE ada {key_of("ada")}") == "ERR bad"
     expect send("ada again", "REPORT 1 PASS") == "OK"
     expect send("after", "REPLACE ada {key_of("new-ada")}") == "OK"
+  })
+}
+
+test "a key may have 200 bytes, even with the longest name, and no more" {
+  (name, longest) = ("n".repeat(32), "k".repeat(200))
+  with_three_boards(() => {
+    command(["ADD {name} {longest}", "REPLACE {name} {longest}"])
+    expect send(name, "BOARD {longest}") == "OK"
+    expect send("owner", "ADD di {longest}k") == "ERR bad"
+    expect send("owner", "REPLACE ada {longest}k") == "ERR bad"
+  })
+}
+
+// The last server that took longer keys saved this. It's the bench of three, and di, whose key is
+// 249 k's.
+const saved_with_long_key = embed "../test/long_key/"
+
+test "a board that was saved with a longer key goes on working, and can get a shorter one" {
+  with_saved_bench(saved_with_long_key, () => {
+    expect send("di", "BOARD {"k".repeat(249)}") == "OK"
+    expect send("di", "NEXT") == "TEST 1 ada"
+    expect send("di", "REPORT 1 PASS") == "OK"
+
+    command(["REPLACE di {key_of("di")}"])
+    expect is_shut_out("di")
+    expect send("di again", "BOARD {key_of("di")}") == "OK"
   })
 }
 

@@ -1,0 +1,2 @@
+
+1903057508 2298 9 2 1535
