@@ -8,6 +8,7 @@ import ./owner_tokens { OwnerTokens }
 import ./rejection { Rejection }
 import ./reports
 import ./state
+import ./talk
 
 // Carries out a request from the connection with this number, and returns the reply.
 pub fn respond(arrival: Arrival, words: [Str], tokens: OwnerTokens) -> Text {
@@ -119,6 +120,11 @@ fn make_change(edit bench: Bench, words: [Str], tokens: OwnerTokens) {
     ["WIRING", "ALL"] => succeeds and bench.has_switched(was, :all)
     ["WIRING", "LISTED"] => succeeds and bench.has_switched(was, :listed)
     else => fails :bad
+  }
+
+  // No key that's accepted is an owner's token, or too long to send again after a repair.
+  claim if succeeds and words is ["ADD" | "REPLACE", name, key] {
+    not tokens.has(key) and "REPLACE {name} {key}".size <= talk.max_line_size
   }
 
   match words {

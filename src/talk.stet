@@ -14,7 +14,7 @@ import ./places
 import ./rejection { Rejection }
 import ./state
 
-const max_line_size = 256
+pub const max_line_size = 256
 
 pub const options: listener.Options = listener.Options {
   max_connections: 256,
