@@ -37,7 +37,7 @@ it has told the truth. A test is *possible* if the wiring is `ALL`, or its wire 
 16. The same `SWAP`, accepted twice, leaves the wiring as it was, and no `SWAP` changes the tolerance.
 17. If the owner follows README.md's check after an unanswered `SWAP`, the wires trade exactly once,
     however late the first one arrives.
-18. No key that `ADD` or `REPLACE` accepts is an owner's token.
+18. No key that `ADD` or `REPLACE` accepts is an owner's token, and `REPLACE` can keep any such key.
 
 A restored copy of the data, or a file that was cut short, takes the bench back in time. The rules
 about tickets then hold only if every board has dropped its own, as README.md says.

@@ -54,7 +54,7 @@ out.
 
 | The owner sends | What it does |
 |-|-|
-| `ADD name key` | Adds a board, up to 32 of them. A name has 1 to 32 of `a-z`, `0-9`, `-` and `_`. The key is a secret of at least 16 bytes, which you've put in that board alone. It can't be one of the owner's tokens |
+| `ADD name key` | Adds a board, up to 32 of them. A name has 1 to 32 of `a-z`, `0-9`, `-` and `_`. The key is a secret of 16 to 200 bytes, which you've put in that board alone. It can't be one of the owner's tokens |
 | `REPLACE name key` | Discards every verdict and ticket by or about the board, and gives it this key, which may be the one that it had. The rules for a key are as in `ADD` |
 | `REMOVE name` | Discards the same, cuts every wire to or from the board, and takes it off the bench |
 | `LIMIT n` | Sets the fault limit, from 0 to 5. It starts at 3 |
@@ -77,6 +77,10 @@ test the old board or an empty socket, and hold that against the new one.
 Once a board is removed or its key changes, each connection that it had signed in gets `ERR denied`
 at its next request, even if that key is by then back on the bench. The board just signs in again.
 A `REPLACE` that keeps the key keeps the connections.
+
+A board that's already saved with a longer key, or with one that's now an owner's token, goes on
+working, but needs a new key at its next `REPLACE`. A board that has a token can change the bench,
+so restart the server with a different token.
 
 **A diagnosis holds only if no board broke or was fixed between its tests.** The server can't always
 notice when one did: a board that breaks after passing may stay cleared, and a healthy one may be

@@ -4,6 +4,9 @@ import sha256
 
 const min_key_size = 16
 
+// This fits in a REPLACE with any name. A longer key that's already saved can still sign in.
+pub const max_new_key_size = 200
+
 pub type KeyHash = [u8; 32]
 
 // Returns none if the key is so short that a board could hit on it.

@@ -1698,8 +1698,9 @@ test "however the tokens are written, they all sign in, or the server says why n
 
 // There are few of each, so that names and keys often clash, and are used again.
 const session_names: List<Text> = ["ada", "bo", "cy", "di", "ed"]
-const session_keys: List<Text> = List.filled_by(7, number => key_of("{number}"))
+const session_keys: List<Text> = List.filled_by(6, number => key_of("{number}")) + ["k".repeat(200)]
 const session_tokens: List<Text> = [owner_token, spare_token]
+const bad_keys: List<Text> = session_tokens + ["k".repeat(15), "k".repeat(201)]
 
 // A board's connection is named by its key, and stays open after the board has gone. The owner's
 // are numbered in the order that they were opened.
@@ -1716,7 +1717,7 @@ fn Session.pick(edit self, choices: [Text]) -> Text { choices[@rng.below(choices
 fn Session.connect_as_owner(edit self) {
   @owners_opened += 1
   @owners.push(@owners_opened)
-  expect send("owner {@owners_opened}", "OWNER {@pick([owner_token, spare_token])}") == "OK"
+  expect send("owner {@owners_opened}", "OWNER {@pick(session_tokens)}") == "OK"
 }
 
 // The newest connection is used most, so that most swaps aren't stale.
@@ -1778,7 +1779,7 @@ fn Session.take_a_step(edit self) {
     20..=21 => @ask_as_owner(@pick(["WIRING ALL", "WIRING LISTED", "WIRING LISTED"]))
     22..=25 => @ask_as_owner("SWAP {name} {@pick(session_names)}")
     26..=27 => @connect_as_owner()
-    28 => @ask_as_owner("{@pick(["ADD", "REPLACE"])} {name} {@pick(session_tokens)}")
+    28 => @ask_as_owner("{@pick(["ADD", "REPLACE"])} {name} {@pick(bad_keys)}")
     else => {
       reply = @ask_as_board(key, "NEXT")
       if reply.words().list() is ["TEST", ticket, _] {

@@ -45,7 +45,8 @@ pub fn Model.check_owner(edit self, connection: Int, request: Str, reply: Str) {
 
 fn Model.check_change(edit self, request: Str, reply: Str) {
   match request.words().list() {
-    ["ADD" | "REPLACE", _, key] if @tokens.has(key) => expect reply == "ERR bad"
+    ["ADD" | "REPLACE", _, key] if @tokens.has(key) or key.size is not 16..=200 =>
+      expect reply == "ERR bad"
     ["ADD", name, key] => expect reply == @add(name, key)
     ["REPLACE", name, key] => expect reply == @replace(name, key)
     ["REMOVE", name] => expect reply == @remove(name)

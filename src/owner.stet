@@ -182,11 +182,12 @@ fn parse_names(words: [Str]) -> List<Name> {
 }
 
 fn parse_board(name: Str, key: Str, tokens: OwnerTokens) -> Board {
-  claim succeeds == (Name.of(name) is not none and key.size >= 16 and not tokens.has(key))
+  claim succeeds == (Name.of(name) is not none and 16 <= key.size <= 200 and not tokens.has(key))
   claim if succeeds {
     result.name == name and board_keys.hash_of(key) == result.key
   }
 
+  if key.size > board_keys.max_new_key_size { fail Rejection.bad }
   if tokens.has(key) { fail Rejection.bad }  // The board could sign in as the owner.
   Board { name: parse_name(name), key: board_keys.hash_of(key) else fail Rejection.bad }
 }

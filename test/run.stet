@@ -13,10 +13,10 @@ const board_count = 32
 const faulty: List<Int> = [3, 10, 17, 24, 31]
 const first_suggestion: Text = "OK {name_of(0)} {name_of(1)} 31931"
 
-// Names are as long as they may be.
+// Names and keys are as long as they may be.
 fn name_of(board: Int) -> Text { board.zero_pad(32) }
 
-fn key_of(board: Int) -> Text { "key-{name_of(board)}" }
+fn key_of(board: Int) -> Text { board.zero_pad(200) }
 
 type Client { socket: net.Conn, connection: listener.Connection }
 
