@@ -221,12 +221,16 @@ These hold for any bench and any verdicts.
   accepted on a ticket whose test has been impossible since it was handed out.
 - `WIRE` and `CUT` are accepted exactly when they name a board and one or more others, all on the
   bench. They list or cut just those wires, and `WIRING` just chooses `ALL` or `LISTED`.
-- `SWAP` is accepted exactly when it names two different boards on the bench. Otherwise it gets
-  `missing` if it has two different valid names, and `bad` if not. It exchanges the two names in
-  every listed wire, and leaves the choice of `ALL` or `LISTED` alone.
+- Once a change of the owner's has been accepted, every `SWAP` on a connection with a lower number
+  gets `stale`, and changes nothing. That connections are numbered in the order that they're opened
+  is only tested.
+- Any other `SWAP` is accepted exactly when it names two different boards on the bench. Otherwise it
+  gets `missing` if it has two different valid names, and `bad` if not. It exchanges the two names
+  in every listed wire, and leaves the choice of `ALL` or `LISTED` alone.
 - Those four commands discard exactly the tickets of the tests that they make impossible. They leave
   the boards, the limit and the verdicts alone, and so the diagnosis too.
-- The same `SWAP` twice leaves the wiring as it was, and no `SWAP` changes the reply to `TOLERANCE`.
+- The same `SWAP`, accepted twice, leaves the wiring as it was, and no `SWAP` changes the reply to
+  `TOLERANCE`.
 - The only other command that changes the wiring is `REMOVE`, which cuts exactly the wires to and
   from its board. A board that's added has no wires.
 - `WIRES` lists each board, in order of name, with just its wires.
@@ -238,10 +242,14 @@ These hold for any bench and any verdicts.
 
 **The commands**
 - Whatever a board sends, the boards, the limit and the wiring stay as they were, no verdict or
-  ticket is lost or changed, and any new one belongs to the board that has its key. A request under
-  a key that no board has any longer is denied.
+  ticket is lost or changed, and any new one belongs to the board that has its key.
+- A board's request is denied exactly when its board has been removed, or its key changed, since its
+  connection signed in.
 - `NEXT` adds at most the ticket in its reply. A well-formed `REPORT` is accepted exactly when its
   ticket is that board's own, and adds at most that verdict.
+- `ADD` and `REPLACE` are well formed exactly when they have a valid name, and a key of 16 to 200
+  bytes that isn't on the list of the owner's tokens. Any such key fits in a `REPLACE`. That every
+  token is on that list is only tested.
 - A well-formed `ADD` is accepted exactly when its name, its key and a seat are free, and only fills
   an empty seat. A new board has no verdicts or tickets. `LIMIT` changes only the limit.
 - A well-formed `REPLACE` or `REMOVE` is accepted exactly when the board exists and no other has the
@@ -258,14 +266,15 @@ These hold for any bench and any verdicts.
 - A well-formed question of the owner's is only ever refused as `busy`. That it normally gets an
   answer is only tested.
 - A board has at most four places for connections, and a new connection always gets one without
-  disturbing another board's. That each connection is counted, and for the right board, is only
-  tested.
+  disturbing another board's. A connection works only for the board whose place it took. That it's
+  closed when it loses that place, and not before, is only tested.
 
-**Where the proofs stop.** They say what a command does to the bench that it's given. That it's
-given the saved bench, and takes effect there just once, is only tested. A command that's "accepted"
-above can still get `ERR down` or no reply. The proofs trust the library to save data and to check a
-token, and treat two keys as the same if their SHA-256 hashes are. They say nothing of a request
-that panics, or runs out of time or memory.
+**Where the proofs stop.** They say what a command does to the bench that it's given, and to the
+record of which connections are out of date. That it's given the current ones, and takes effect
+there just once, is only tested. A command that's "accepted" above can still get `ERR down` or no
+reply. The proofs trust the library to save data and to check a token, and treat two keys as the
+same if their SHA-256 hashes are. They say nothing of a request that panics, or runs out of time or
+memory.
 
 ## What's only tested
 - Reading lines, sending replies, and refusing an unknown key at sign-in.
@@ -273,11 +282,12 @@ that panics, or runs out of time or memory.
   order of the names on a line, and how ties between tests are broken.
 - Whether a `WIRE` or `CUT` that's rejected gets `bad` or `missing`.
 - That `TOLERANCE` takes under two seconds with 32 boards.
-- That a bench which was saved before there was wiring still opens.
+- That a bench which was saved before there was wiring still opens, and that a saved key which
+  would now be refused still works.
 - That confirmed changes survive. Each command that saves is tried with a crash, a power cut and a
   bad disk at each write.
 - That a crash never leaves a `SWAP` half done, that connections stay signed in through one, and
-  that `WIRES` shows whether it happened once a later change has got `OK`.
+  that the wires trade exactly once if you follow the check after an unanswered one.
 - Boards that call at once, a full server, and connections that are silent or slow.
 - That a connection which loses its place is closed, so that a board can't crowd out the others.
 - That a canceled change gets no reply, and doesn't blame the disk.
@@ -296,6 +306,7 @@ proved nor tested: too many wrong tokens from a public address.
   **tolerance_proof** has the lemmas for its search, and for swaps.
 - **bench** has the boards, wiring, tickets and verdicts, and **state** saves it. **bench_terms**
   has the terms that claims use to describe a change.
-- **talk** handles a connection, and **places** limits how many a board has. **board** and **owner**
-  carry out the commands, and **reports** words the owner's replies. **owner_tokens** checks the
-  tokens at startup, and **main** has the claims about the whole server.
+- **talk** handles a connection, **arrivals** numbers them, **places** limits how many a board has,
+  and **cutoffs** says which are out of date.
+- **board** and **owner** carry out the commands, and **reports** words the owner's replies.
+  **owner_tokens** reads and checks the tokens, and **main** has the claims about the whole server.
