@@ -163,11 +163,12 @@ it:**
    then either been saved, or never will be.
 3. Ask for `WIRES`. Only if they're as they were before the swap, resend it on this connection.
 
-If one of these steps gets no reply, `ERR down` or `ERR stale`, start again from the first.
+If one of these steps gets no reply, `ERR busy`, `ERR down` or `ERR stale`, start again from step 1.
 
 This works because once any change of yours has got `OK`, even one that altered nothing, a `SWAP`
 gets `ERR stale` on every connection that was opened before that change's, under any token. Such a
 `SWAP` changes nothing, whatever its arguments, and the connection's other commands still work.
+To swap after that, use a new connection.
 
 The check has limits:
 - The `SWAP` must have been sent after its connection's sign-in got `OK`. Otherwise the network may
@@ -277,7 +278,7 @@ same if their SHA-256 hashes are. They say nothing of a request that panics, or 
 memory.
 
 ## What's only tested
-- Reading lines, sending replies, and refusing an unknown key at sign-in.
+- Reading lines, sending replies, and checking a key against the current bench at sign-in.
 - Which names are valid, which of `exists`, `missing`, `taken` and `full` the owner is told, the
   order of the names on a line, and how ties between tests are broken.
 - Whether a `WIRE` or `CUT` that's rejected gets `bad` or `missing`.

@@ -16,7 +16,7 @@ pub fn respond(badge: Badge, words: [Str]) -> Text {
   }
 
   claim if succeeds {
-    state.change returned _ and any carry_out(_, _, _) returned reply { reply == result }
+    state.change returned _ and any carry_out(_, _, _, _) returned reply { reply == result }
   }
 
   // No request is skipped or run twice, and none is refused once it has run.

@@ -12,8 +12,8 @@ const rule: Literal = "each token has to be one word, of 16 to 250 bytes"
 const forms: Literal =
   `Write NAME:TOKEN,NAME:TOKEN, or {"TOKEN":"NAME"} if either has a colon, a comma or a quote`
 
-// The library's table signs the owner in. It can't be searched without a port, so the same tokens'
-// hashes are kept beside it.
+// The library's table signs the owner in. Searching it uses the clock, which a change to the bench
+// can't do, so the same tokens' hashes are kept beside it.
 pub type OwnerTokens { pub readonly for_sign_in: config.Tokens, hashes: List<[u8; 32]> }
 
 pub fn OwnerTokens.has(self, text: Str) -> Bool { @hashes.has(sha256.sha256(text)) }
