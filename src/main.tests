@@ -7,40 +7,14 @@ import server/scenarios {
   checkpoint, close, count_files_containing, kill, main_host, power_loss, send_sigterm,
   set_disk_fault, start, start_command, wait, write_bytes,
 }
+import ./scenes/helpers {
+  add_board, command, is_open, is_shut_out, key_of, no_wires, owner_token, prepare_each_cut, ring,
+  ring_with_ada_and_bo_swapped, run_tests, send, sign_in_owner, spare_token, standings, wires,
+  with_ring, with_server, with_three_boards, work,
+}
 import ./model { Model }
 
 with scenarios
-
-const owner_token = "0123456789abcdef0123456789abcdef"
-const spare_token = "fedcba9876543210fedcba9876543210"
-
-// Starts the server, and signs in the connection called "owner".
-fn with_server(scenario: fn()) {
-  scenarios.run(
-    main,
-    settings: ["--listen", "127.0.0.1:8090", "OWNER_TOKENS=me:{owner_token},spare:{spare_token}"],
-    () => {
-      sign_in_owner("owner")
-      scenario()
-    },
-  )
-}
-
-fn sign_in_owner(connection: Str) { expect send(connection, "OWNER {owner_token}") == "OK" }
-
-// Sends a request on the named connection, which stays open. Returns the reply, which is empty if
-// there wasn't one.
-fn send(connection: Str, request: Str) -> Text {
-  write_bytes(connection, "{request}\n", 10s).bytes().utf8_lossy().trim_end()
-}
-
-fn key_of(name: Str) -> Text { "the-secret-key-of-{name}" }
-
-// Adds a board, and signs it in on a connection of the same name.
-fn add_board(name: Str) {
-  expect send("owner", "ADD {name} {key_of(name)}") == "OK"
-  expect send(name, "BOARD {key_of(name)}") == "OK"
-}
 
 test "a board signs in only with a key that the owner gave, and no two share one" {
   with_server(() => {
@@ -152,18 +126,6 @@ test "the owner is told the best test, once there are two boards" {
   })
 }
 
-// Seats ada, bo and cy, of which one may be faulty.
-fn with_three_boards(scenario: fn()) {
-  with_server(() => {
-    expect send("owner", "LIMIT 1") == "OK"
-    for name in ["ada", "bo", "cy"] { add_board(name) }
-    scenario()
-  })
-}
-
-// Returns the last three lines of the status, with slashes between.
-fn standings() -> Text { send("owner", "STATUS").lines().last_items(3).join("/") }
-
 test "two reports condemn a board" {
   with_three_boards(() => {
     expect send("ada", "NEXT") == "TEST 1 bo"
@@ -224,21 +186,6 @@ test "when no explanation fits, the server says so until the limit is raised" {
     expect send("owner", "LIMIT 1") == "OK"
     expect standings() == "cleared cy/condemned/uncertain ada bo"
   })
-}
-
-// Has a board run tests until it's told to wait. A faulty one says the opposite of the truth.
-fn work(name: Str, faulty: [Str]) {
-  run_tests(name, subject => faulty.has(name) == faulty.has(subject))
-}
-
-fn run_tests(name: Str, passes: fn(Str) -> Bool) {
-  loop {
-    reply = send(name, "NEXT")
-    if reply == "WAIT" { return }
-    ["TEST", ticket, subject] = reply.words().list() else panic("the reply was {reply}")
-    outcome = if passes(subject) { "PASS" } else { "FAIL" }
-    expect send(name, "REPORT {ticket} {outcome}") == "OK"
-  }
 }
 
 test "boards that all work at once find the liar" {
@@ -545,13 +492,6 @@ test "a board that leaks connections in a burst can't shut the owner out" {
     sign_in_owner("again")
     expect send("again", "REMOVE bo") == "OK"
   })
-}
-
-// This only listens, so it doesn't keep the connection alive.
-fn is_open(connection: Str) -> Bool {
-  reply = write_bytes(connection, "", 1ms)
-  expect reply.bytes() == ""
-  not reply.is_closed()
 }
 
 // What a broken board may do with a connection, which it then leaves open.
@@ -870,15 +810,6 @@ test "whatever fails, a new round starts whole or not at all, and a confirmed on
 
 // ## Wiring
 
-fn command(requests: [Str]) {
-  for request in requests { expect send("owner", request) == "OK" }
-}
-
-// Returns the reply to WIRES, with slashes between its lines.
-fn wires(connection: Str = "owner") -> Text { send(connection, "WIRES").replace("\n", "/") }
-
-const no_wires = "OK 4/wiring all/ada tests/bo tests/cy tests"
-
 test "boards test only along listed wires, and a verdict outlasts its wire" {
   with_three_boards(() => {
     command(["WIRING LISTED"])
@@ -1051,14 +982,6 @@ test "on any wiring, as many faults as it tolerates are all found" (seed: u64) {
   })
 }
 
-// Gives ada ticket 1, to test bo. Returns a request that would leave no test possible.
-fn prepare_each_cut() -> Text {
-  expect send("ada", "NEXT") == "TEST 1 bo"
-  if each(true, false) { return "WIRING LISTED" }
-  command(["WIRE ada bo cy", "WIRING LISTED"])
-  "CUT ada bo cy"
-}
-
 test "boards that race with a cut keep a confirmed verdict, and no ticket" {
   with_three_boards(() => {
     cut = prepare_each_cut()
@@ -1109,26 +1032,12 @@ test "whatever fails, wires are listed all together or not at all, and confirmed
   })
 }
 
-// Starts the server on these data files, and signs in the connection called "owner".
-fn with_saved_bench(files: [(Str, [u8])], scenario: fn()) {
-  settings: List<Text> = ["--listen", "127.0.0.1:8090", "OWNER_TOKENS=me:{owner_token}"]
-  scenarios.run(main, autostart: false, settings: settings, () => {
-    for (name, contents) in files {
-      main_host().edit_disk(disk => disk.write_file("data/{name}", contents))
-    }
-
-    start([])
-    sign_in_owner("owner")
-    scenario()
-  })
-}
-
 // The last server that had no wiring saved this. On the bench of three, ada has failed bo under
 // ticket 1, and cy holds ticket 2, to test ada.
 const saved_before_wiring = embed "../test/before_wiring/"
 
 test "a bench that was saved before there was wiring carries on, with every test possible" {
-  with_saved_bench(saved_before_wiring, () => {
+  with_server(saved_before_wiring, () => {
     expect wires() == no_wires
     expect send("cy", "BOARD {key_of("cy")}") == "OK"
     expect send("cy", "REPORT 2 PASS") == "OK"
@@ -1138,21 +1047,6 @@ test "a bench that was saved before there was wiring carries on, with every test
 }
 
 // ## Trading sockets
-
-const ring = "OK 5/wiring listed/ada tests bo/bo tests cy/cy tests di/di tests ada"
-
-const ring_with_ada_and_bo_swapped =
-  "OK 5/wiring listed/ada tests cy/bo tests ada/cy tests di/di tests bo"
-
-// Seats ada, bo, cy and di, of which one may be faulty. Each can test only the next.
-fn with_ring(scenario: fn()) {
-  with_server(() => {
-    command(["WIRING LISTED", "LIMIT 1"])
-    for name in ["ada", "bo", "cy", "di"] { add_board(name) }
-    command(["WIRE ada bo", "WIRE bo cy", "WIRE cy di", "WIRE di ada"])
-    scenario()
-  })
-}
 
 test "a swap trades two boards' wires and keeps the tolerance, and a second trades them back" {
   with_ring(() => {
@@ -1484,11 +1378,6 @@ test "a swap is still stale after the disk has failed and recovered" {
 
 // ## Leftover connections
 
-fn is_shut_out(connection: Str) -> Bool {
-  reply = write_bytes(connection, "NEXT\n", 10s)
-  reply.bytes() == "ERR denied\n" and reply.is_closed()
-}
-
 test "a board that's added back signs in again, and then loses no connection to another" {
   (first, second) = each(("bo", "ada"), ("ada", "bo"))
   with_three_boards(() => {
@@ -1615,7 +1504,7 @@ test "a key may have 200 bytes, even with the longest name, and no more" {
 const saved_with_long_key = embed "../test/long_key/"
 
 test "a board that was saved with a longer key goes on working, and can get a shorter one" {
-  with_saved_bench(saved_with_long_key, () => {
+  with_server(saved_with_long_key, () => {
     expect send("di", "BOARD {"k".repeat(249)}") == "OK"
     expect send("di", "NEXT") == "TEST 1 ada"
     expect send("di", "REPORT 1 PASS") == "OK"
