@@ -8,9 +8,10 @@ import server/scenarios {
   set_disk_fault, start, start_command, wait, write_bytes,
 }
 import ./scenes/helpers {
-  add_board, command, is_open, is_shut_out, key_of, no_wires, owner_token, prepare_each_cut, ring,
-  ring_with_ada_and_bo_swapped, run_tests, send, sign_in_owner, spare_token, standings, wires,
-  with_ring, with_server, with_three_boards, work,
+  add_board, command, have_ada_fail_bo, is_open, is_shut_out, key_of, last_words, no_wires,
+  owner_token, prepare_each_cut, ring, ring_with_ada_and_bo_swapped, run_tests, send, send_key,
+  sign_in_board, sign_in_owner, spare_token, standings, wires, with_ring, with_server,
+  with_three_boards, work,
 }
 import ./model { Model }
 
@@ -79,9 +80,7 @@ test "a board's name is its own, even after a power cut" {
     add_board("ada")
     expect send("owner", "ADD ada {key_of("ada")}") == "ERR exists"
 
-    power_loss()
-    start([])
-    sign_in_owner("after")
+    cut_the_power()
     expect send("after", "ADD ada {key_of("ada")}") == "ERR exists"
   })
 }
@@ -99,7 +98,7 @@ test "before any test, every board is uncertain, unless none may be faulty" {
     expect send("owner", "STATUS")
       == "OK 5\nlimit 3\nexplanations 8\ncleared\ncondemned\nuncertain ada bo cy"
 
-    expect send("owner", "LIMIT 0") == "OK"
+    command(["LIMIT 0"])
     expect send("owner", "STATUS")
       == "OK 5\nlimit 0\nexplanations 1\ncleared ada bo cy\ncondemned\nuncertain"
   })
@@ -128,8 +127,7 @@ test "the owner is told the best test, once there are two boards" {
 
 test "two reports condemn a board" {
   with_three_boards(() => {
-    expect send("ada", "NEXT") == "TEST 1 bo"
-    expect send("ada", "REPORT 1 FAIL") == "OK"
+    have_ada_fail_bo()
     expect standings() == "cleared cy/condemned/uncertain ada bo"
     expect send("owner", "EXPLAIN") == "OK 2\nfaulty ada\nfaulty bo"
     expect send("owner", "SUGGEST") == "OK cy ada 1"
@@ -174,16 +172,15 @@ test "a board can report only its own tests, and only in the right form" {
 
 test "when no explanation fits, the server says so until the limit is raised" {
   with_three_boards(() => {
-    expect send("ada", "NEXT") == "TEST 1 bo"
-    expect send("ada", "REPORT 1 FAIL") == "OK"
-    expect send("owner", "LIMIT 0") == "OK"
+    have_ada_fail_bo()
+    command(["LIMIT 0"])
     for request in ["STATUS", "EXPLAIN", "SUGGEST"] {
       expect send("owner", request) == "UNEXPLAINED 0"
     }
 
     expect send("cy", "NEXT") == "WAIT"
 
-    expect send("owner", "LIMIT 1") == "OK"
+    command(["LIMIT 1"])
     expect standings() == "cleared cy/condemned/uncertain ada bo"
   })
 }
@@ -205,7 +202,7 @@ test "replacing a board discards the verdicts by and about it, and no others" {
     before = send("owner", "VERDICTS").lines().map(line => "{line}")
     expect before.has("bo failed ada") and before.has("ada failed bo")
 
-    expect send("owner", "REPLACE bo {key_of("new-bo")}") == "OK"
+    command(["REPLACE bo {key_of("new-bo")}"])
     expect send("owner", "VERDICTS") == "OK 2\nada passed cy\ncy passed ada"
     expect standings() == "cleared ada cy/condemned/uncertain bo"
 
@@ -218,7 +215,7 @@ test "a test that began before a replacement doesn't count" {
   with_three_boards(() => {
     expect send("ada", "NEXT") == "TEST 1 bo"
     replaced = each("ada", "bo")
-    expect send("owner", "REPLACE {replaced} {key_of(replaced)}") == "OK"
+    command(["REPLACE {replaced} {key_of(replaced)}"])
     expect send("ada", "NEXT") == "TEST 2 bo"
     expect send("ada", "REPORT 1 FAIL") == "ERR stale"
     expect send("owner", "VERDICTS") == "OK 0"
@@ -243,20 +240,17 @@ test "a report that races with a replacement leaves no verdict" {
 
 test "a board that's gone is shut out, even on a connection that it had open" {
   with_three_boards(() => {
-    expect send("owner", each("REPLACE bo {key_of("new-bo")}", "REMOVE bo")) == "OK"
+    command([each("REPLACE bo {key_of("new-bo")}", "REMOVE bo")])
     request = each("NEXT", "REPORT 1 PASS", "NEXT please", "REPORT x PASS", "HELLO")
-    reply = write_bytes("bo", "{request}\n", 1s)
-    expect reply.bytes() == "ERR denied\n"
-    expect reply.is_closed()
-    expect send("bo again", "BOARD {key_of("bo")}") == "ERR denied"
+    expect is_shut_out("bo", request)
+    expect send_key("bo again") == "ERR denied"
   })
 }
 
 test "a board that takes a removed board's seat inherits nothing" {
   with_three_boards(() => {
-    expect send("ada", "NEXT") == "TEST 1 bo"
-    expect send("ada", "REPORT 1 FAIL") == "OK"
-    expect send("owner", "REMOVE bo") == "OK"
+    have_ada_fail_bo()
+    command(["REMOVE bo"])
     add_board("di")
     expect send("ada", "REPORT 1 FAIL") == "ERR stale"
     expect standings() == "cleared/condemned/uncertain ada cy di"
@@ -265,8 +259,7 @@ test "a board that takes a removed board's seat inherits nothing" {
 
 test "a replacement that's rejected discards nothing" {
   with_three_boards(() => {
-    expect send("ada", "NEXT") == "TEST 1 bo"
-    expect send("ada", "REPORT 1 FAIL") == "OK"
+    have_ada_fail_bo()
     expect send("owner", "REPLACE bo {key_of("cy")}") == "ERR taken"
     expect send("owner", "REPLACE di {key_of("di")}") == "ERR missing"
     expect send("owner", "REMOVE di") == "ERR missing"
@@ -276,16 +269,13 @@ test "a replacement that's rejected discards nothing" {
 
 test "verdicts, tickets, keys and the limit survive a power cut" {
   with_three_boards(() => {
-    expect send("ada", "NEXT") == "TEST 1 bo"
-    expect send("ada", "REPORT 1 FAIL") == "OK"
+    have_ada_fail_bo()
     expect send("cy", "NEXT") == "TEST 2 ada"
 
-    power_loss()
-    start([])
-    expect send("cy again", "BOARD {key_of("cy")}") == "OK"
+    cut_the_power()
+    sign_in_board("cy again")
     expect send("cy again", "REPORT 2 PASS") == "OK"
     expect send("cy again", "NEXT") == "TEST 3 bo"
-    sign_in_owner("after")
     expect send("after", "EXPLAIN") == "OK 1\nfaulty bo"
   })
 }
@@ -298,13 +288,20 @@ test "a verdict that can't be saved doesn't count, and can be sent again" {
     expect send("owner", "VERDICTS") == "OK 0"
 
     set_disk_fault(:ok)
-    expect send("ada again", "BOARD {key_of("ada")}") == "OK"
+    sign_in_board("ada again")
     expect send("ada again", "REPORT 1 FAIL") == "OK"
     expect send("owner", "VERDICTS") == "OK 1\nada failed bo"
   })
 }
 
-// Restarts the server without what it hadn't synced, and signs in the connection called "after".
+// Restarts the server with no warning, and signs in the connection called "after".
+fn kill_and_restart() {
+  kill()
+  start([])
+  sign_in_owner("after")
+}
+
+// Does the same, but also loses what the server hadn't synced.
 fn cut_the_power() {
   power_loss()
   start([])
@@ -325,13 +322,12 @@ test "whatever fails, a confirmed verdict is kept" {
 
 test "whatever fails, a replacement happens whole or not at all, and a confirmed one is kept" {
   with_three_boards(() => {
-    expect send("ada", "NEXT") == "TEST 1 bo"
-    expect send("ada", "REPORT 1 FAIL") == "OK"
+    have_ada_fail_bo()
     reply = simulate(() => send("owner", "REPLACE bo {key_of("new-bo")}"))
 
     wait(1m)  // A slow save can outlive its connection, and mustn't land between the two reads.
     sign_in_owner("after")
-    found = (send("after", "VERDICTS"), send("new-bo", "BOARD {key_of("new-bo")}"))
+    found = (send("after", "VERDICTS"), send_key("new-bo"))
     was_saved = found.0 == "OK 0" and found.1 == "OK"
     was_dropped = found.0 == "OK 1\nada failed bo" and found.1 == "ERR denied"
     expect was_saved or (was_dropped and reply != "OK")
@@ -340,15 +336,14 @@ test "whatever fails, a replacement happens whole or not at all, and a confirmed
 
 test "whatever fails, a removal happens whole or not at all, and a confirmed one is kept" {
   with_three_boards(() => {
-    expect send("ada", "NEXT") == "TEST 1 bo"
-    expect send("ada", "REPORT 1 FAIL") == "OK"
+    have_ada_fail_bo()
     reply = simulate(() => send("owner", "REMOVE bo"))
 
     cut_the_power()
-    expect send("ada again", "BOARD {key_of("ada")}") == "OK"
+    sign_in_board("ada again")
     found = [
       send("after", "VERDICTS"),
-      send("bo again", "BOARD {key_of("bo")}"),
+      send_key("bo again"),
       send("ada again", "REPORT 1 FAIL"),
     ].join("/")
     expect found == "OK 0/ERR denied/ERR stale"
@@ -361,7 +356,7 @@ test "whatever fails, a board is added whole or not at all, and a confirmed one 
     reply = simulate(() => send("owner", "ADD ada {key_of("ada")}"))
 
     cut_the_power()
-    found = [send("after", "EXPLAIN"), send("ada", "BOARD {key_of("ada")}")].join("/")
+    found = [send("after", "EXPLAIN"), send_key("ada")].join("/")
     expect found == "OK 2\nfaulty\nfaulty ada/OK"
       or (found == "OK 1\nfaulty/ERR denied" and reply != "OK")
   })
@@ -383,7 +378,7 @@ test "whatever fails, a ticket that was handed out keeps its test" {
     expect reply is "TEST 1 bo" | "ERR down" | ""
 
     cut_the_power()
-    for name in ["ada", "cy"] { expect send("{name} again", "BOARD {key_of(name)}") == "OK" }
+    for name in ["ada", "cy"] { sign_in_board("{name} again") }
     found = [
       send("cy again", "NEXT"),
       send("ada again", "REPORT 1 FAIL"),
@@ -400,7 +395,7 @@ test "whatever fails, a report that's confirmed on its second try is kept" {
   with_three_boards(() => {
     expect send("ada", "NEXT") == "TEST 1 bo"
     _ = simulate(() => send("ada", "REPORT 1 FAIL"))
-    expect send("ada again", "BOARD {key_of("ada")}") == "OK"
+    sign_in_board("ada again")
     expect send("ada again", "REPORT 1 FAIL") == "OK"
 
     cut_the_power()
@@ -411,7 +406,7 @@ test "whatever fails, a report that's confirmed on its second try is kept" {
 test "a verdict that's still being saved isn't shown, and its repeat isn't confirmed" {
   with_three_boards(() => {
     expect send("ada", "NEXT") == "TEST 1 bo"
-    expect send("ada again", "BOARD {key_of("ada")}") == "OK"
+    sign_in_board("ada again")
     set_disk_fault(:slow(2s))
     for name in ["ada", "ada again"] {
       expect write_bytes(name, "REPORT 1 FAIL\n", 200ms).bytes() == ""
@@ -445,16 +440,14 @@ test "a malformed request is rejected, and the connection carries on" {
       expect send("owner", request) == "ERR bad"
     }
 
-    expect send("owner", "  ADD   {"a".repeat(32)} {"k".repeat(16)}\r") == "OK"
+    command(["  ADD   {"a".repeat(32)} {"k".repeat(16)}\r"])
   })
 }
 
 test "a line that isn't a command closes the connection, and the lines after it aren't run" {
   with_server(() => {
     sign_in_owner("confused")
-    reply = write_bytes("confused", "HELLO\nADD ada {key_of("ada")}\n", 1s)
-    expect reply.bytes() == "ERR unknown\n"
-    expect reply.is_closed()
+    expect last_words("confused", "HELLO\nADD ada {key_of("ada")}\n") == "ERR unknown\n"
     add_board("ada")
   })
 }
@@ -462,25 +455,21 @@ test "a line that isn't a command closes the connection, and the lines after it 
 test "nobody changes the bench without the owner's token" {
   with_server(() => {
     greeting = each("ADD ada", "OWNER", "OWNER guess", "OWNER me", "OWNER {owner_token}0", "")
-    reply = write_bytes("stranger", "{greeting}\nADD ada {key_of("ada")}\n", 1s)
-    expect reply.bytes() == "ERR denied\n"
-    expect reply.is_closed()
+    expect last_words("stranger", "{greeting}\nADD ada {key_of("ada")}\n") == "ERR denied\n"
     add_board("ada")
   })
 }
 
 test "a line that's too long closes the connection" {
   with_server(() => {
-    reply = write_bytes("babbler", "x".repeat(1000), 1s)
-    expect reply.bytes() == "ERR long\n"
-    expect reply.is_closed()
+    expect last_words("babbler", "x".repeat(1000)) == "ERR long\n"
   })
 }
 
 test "a board that leaks connections can't shut the others out" {
   with_three_boards(() => {
-    for number in 0..300 { _ = send("leak {number}", "BOARD {key_of("bo")}") }
-    expect send("ada again", "BOARD {key_of("ada")}") == "OK"
+    for number in 0..300 { _ = send_key("bo {number}") }
+    sign_in_board("ada again")
     expect send("ada again", "NEXT") == "TEST 1 bo"
     expect standings() == "cleared/condemned/uncertain ada bo cy"
   })
@@ -488,9 +477,9 @@ test "a board that leaks connections can't shut the others out" {
 
 test "a board that leaks connections in a burst can't shut the owner out" {
   with_three_boards(() => {
-    _ = tasks.map_index(300, number => send("leak {number}", "BOARD {key_of("bo")}"))
+    _ = tasks.map_index(300, number => send_key("bo {number}"))
     sign_in_owner("again")
-    expect send("again", "REMOVE bo") == "OK"
+    command(["REMOVE bo"], "again")
   })
 }
 
@@ -539,7 +528,7 @@ test "whatever broken boards do with their connections, the others get in and st
       () => for round in 0..10 {
         wait(1s)
         sign_in_owner("owner {round}")
-        expect send("cy {round}", "BOARD {key_of("cy")}") == "OK"
+        sign_in_board("cy {round}")
       },
     )
 
@@ -552,16 +541,16 @@ test "whatever broken boards do with their connections, the others get in and st
 test "a board's fifth connection closes its oldest, and those that have ended don't count" {
   with_three_boards(() => {
     for _ in 0..5 {
-      expect send("brief", "BOARD {key_of("ada")}") == "OK"
-      close("brief")
+      sign_in_board("ada briefly")
+      close("ada briefly")
       wait(1s)
     }
 
-    for number in 2..=4 { expect send("ada {number}", "BOARD {key_of("ada")}") == "OK" }
+    for number in 2..=4 { sign_in_board("ada {number}") }
     expect send("ada", "NEXT") == "TEST 1 bo"
     expect write_bytes("ada", each("", "REPORT 1 FA"), 1ms).bytes() == ""
 
-    expect send("ada 5", "BOARD {key_of("ada")}") == "OK"
+    sign_in_board("ada 5")
     expect not is_open("ada") and is_open("bo")
     for number in 2..=5 { expect send("ada {number}", "REPORT 1 PASS") == "OK" }
     expect send("owner", "VERDICTS") == "OK 1\nada passed bo"
@@ -570,8 +559,8 @@ test "a board's fifth connection closes its oldest, and those that have ended do
 
 test "a board that takes a seat displaces the connections that the last one left" {
   with_three_boards(() => {
-    for number in 2..=4 { expect send("bo {number}", "BOARD {key_of("bo")}") == "OK" }
-    expect send("owner", "REMOVE bo") == "OK"
+    for number in 2..=4 { sign_in_board("bo {number}") }
+    command(["REMOVE bo"])
     add_board("di")
     expect not is_open("bo")
     expect send("di", "NEXT") == "TEST 1 ada"
@@ -584,10 +573,9 @@ test "a displaced connection confirms what it was saving, and runs nothing more"
     since = checkpoint()
     set_disk_fault(:slow(2s))
     expect write_bytes("ada", "REPORT 1 FAIL\nREPORT 1 PASS\n", 200ms).bytes() == ""
-    for number in 2..=5 { expect send("ada {number}", "BOARD {key_of("ada")}") == "OK" }
+    for number in 2..=5 { sign_in_board("ada {number}") }
 
-    reply = write_bytes("ada", "", 10s)
-    expect reply.bytes() == "OK\n" and reply.is_closed()
+    expect last_words("ada", "", 10s) == "OK\n"
     expect not since.was_logged("can't save a change")
     expect send("owner", "VERDICTS") == "OK 1\nada failed bo"
   })
@@ -603,11 +591,10 @@ test "a change that's canceled gets no reply, and the disk isn't blamed" {
     if each(true, false) {
       send_sigterm()
     } else {
-      for number in 2..=5 { expect send("ada {number}", "BOARD {key_of("ada")}") == "OK" }
+      for number in 2..=5 { sign_in_board("ada {number}") }
     }
 
-    reply = write_bytes("ada", "", 20s)
-    expect reply.bytes() == "" and reply.is_closed()
+    expect last_words("ada", "", 20s) == ""
     expect not since.was_logged("can't save a change")
   })
 }
@@ -621,13 +608,11 @@ test "a full server is busy until a stranger has had five seconds, and drops nob
     expect is_open("stranger")
 
     wait(4s)
-    reply = write_bytes("turned away", "OWNER {owner_token}\nREMOVE ada\n", 500ms)
-    expect reply.bytes() == "ERR busy\n"
-    expect reply.is_closed()
+    expect last_words("turned away", "OWNER {owner_token}\nREMOVE ada\n", 500ms) == "ERR busy\n"
     expect is_open("stranger")
 
     wait(2s)
-    expect send("newcomer", "BOARD {key_of("ada")}") == "OK"
+    sign_in_board("ada again")
     expect write_bytes("stranger", "", 1s).is_closed()
     expect is_open("ada") and is_open("owner") and owners.all(name => is_open(name))
   })
@@ -678,9 +663,7 @@ test "a request that's cut off, or takes over 30 seconds to arrive, isn't run" {
 test "a line that isn't text closes the connection" {
   with_server(() => {
     add_board("ada")
-    reply = write_bytes("ada", [0xff, 0, '\n'], 1s)
-    expect reply.bytes() == "ERR unknown\n"
-    expect reply.is_closed()
+    expect last_words("ada", [0xff, 0, '\n']) == "ERR unknown\n"
   })
 }
 
@@ -698,13 +681,12 @@ test "a shutdown doesn't wait for an idle client" {
 
 test "a new round discards every verdict and ticket, and keeps the rest" {
   with_three_boards(() => {
-    expect send("ada", "NEXT") == "TEST 1 bo"
-    expect send("ada", "REPORT 1 FAIL") == "OK"
+    have_ada_fail_bo()
     expect send("cy", "NEXT") == "TEST 2 ada"
     expect send("cy", "REPORT 2 PASS") == "OK"
     expect standings() == "cleared ada cy/condemned bo/uncertain"
 
-    expect send("owner", "RETEST") == "OK"
+    command(["RETEST"])
     expect send("owner", "VERDICTS") == "OK 0"
     expect send("owner", "STATUS")
       == "OK 5\nlimit 1\nexplanations 4\ncleared\ncondemned\nuncertain ada bo cy"
@@ -721,11 +703,10 @@ test "a new round discards every verdict and ticket, and keeps the rest" {
 test "a test that began before a new round doesn't count, even after a crash" {
   with_three_boards(() => {
     expect send("ada", "NEXT") == "TEST 1 bo"
-    expect send("owner", "RETEST") == "OK"
+    command(["RETEST"])
 
-    kill()
-    start([])
-    expect send("ada again", "BOARD {key_of("ada")}") == "OK"
+    kill_and_restart()
+    sign_in_board("ada again")
     expect send("ada again", "REPORT 1 PASS") == "ERR stale"
     expect send("ada again", "NEXT") == "TEST 2 bo"
   })
@@ -733,18 +714,16 @@ test "a test that began before a new round doesn't count, even after a crash" {
 
 test "only the owner's plain RETEST starts a new round, even while no explanation fits" {
   with_three_boards(() => {
-    expect send("ada", "NEXT") == "TEST 1 bo"
-    expect send("ada", "REPORT 1 FAIL") == "OK"
-    expect send("owner", "LIMIT 0") == "OK"
+    have_ada_fail_bo()
+    command(["LIMIT 0"])
     expect send("owner", "STATUS") == "UNEXPLAINED 0"
 
     expect send("owner", "RETEST bo") == "ERR bad" and is_open("owner")
-    reply = write_bytes("bo", "RETEST\n", 1s)
-    expect reply.bytes() == "ERR unknown\n" and reply.is_closed()
+    expect last_words("bo", "RETEST\n") == "ERR unknown\n"
     expect send("stranger", "RETEST") == "ERR denied"
     expect send("owner", "STATUS") == "UNEXPLAINED 0"
 
-    expect send("owner", "RETEST") == "OK"
+    command(["RETEST"])
     expect send("owner", "STATUS")
       == "OK 5\nlimit 0\nexplanations 1\ncleared ada bo cy\ncondemned\nuncertain"
   })
@@ -752,13 +731,13 @@ test "only the owner's plain RETEST starts a new round, even while no explanatio
 
 test "a new round finds the board that broke after a dozen had passed every test" {
   with_server(() => {
-    for _ in 0..2 { expect send("owner", "RETEST") == "OK" }
+    for _ in 0..2 { command(["RETEST"]) }
     names = List.filled_by(12, number => "b{number.zero_pad(2)}")
     for name in names { add_board(name) }
     for name in names { work(name, []) }
     expect send("owner", "VERDICTS").starts_with("OK 132\n")
 
-    expect send("owner", "RETEST") == "OK"
+    command(["RETEST"])
     expect send("b00", "NEXT") == "TEST 133 b01"
     for name in names { run_tests(name, subject => subject != "b03") }
     others = names.filter(name => name != "b03").join(" ")
@@ -787,17 +766,16 @@ test "reports that race with a new round leave no verdict" {
 
 test "whatever fails, a new round starts whole or not at all, and a confirmed one is kept" {
   with_three_boards(() => {
-    expect send("ada", "NEXT") == "TEST 1 bo"
-    expect send("ada", "REPORT 1 FAIL") == "OK"
+    have_ada_fail_bo()
     is_repeated = each(false, true)
     reply = simulate(() => send("owner", "RETEST"))
     if is_repeated {
       sign_in_owner("again")
-      expect send("again", "RETEST") == "OK"
+      command(["RETEST"], "again")
     }
 
     cut_the_power()
-    expect send("ada again", "BOARD {key_of("ada")}") == "OK"
+    sign_in_board("ada again")
     found = [
       send("after", "VERDICTS"),
       send("ada again", "NEXT"),
@@ -848,13 +826,11 @@ test "a ticket whose test was ever impossible is gone for good, even after a cra
     expect send("ada", "NEXT") == "TEST 1 bo"
     command(["WIRE bo ada", "WIRING LISTED", "WIRE ada bo"])
 
-    kill()
-    start([])
-    for name in ["ada", "bo"] { expect send("{name} again", "BOARD {key_of(name)}") == "OK" }
+    kill_and_restart()
+    for name in ["ada", "bo"] { sign_in_board("{name} again") }
     expect send("ada again", "REPORT 1 FAIL") == "ERR stale"
     expect send("ada again", "NEXT") == "TEST 3 bo"
     expect send("bo again", "REPORT 2 PASS") == "OK"
-    sign_in_owner("after")
     expect send("after", "VERDICTS") == "OK 1\nbo passed ada"
   })
 }
@@ -896,7 +872,7 @@ test "a wire stays until it's cut, or one of its boards is removed" {
 
     command(["REMOVE bo", "ADD bo {key_of("bo")}"])
     expect wires() == "OK 4/wiring listed/ada tests cy/bo tests/cy tests"
-    expect send("bo again", "BOARD {key_of("bo")}") == "OK"
+    sign_in_board("bo again")
     for name in ["bo again", "cy"] { expect send(name, "NEXT") == "WAIT" }
 
     command(["WIRING ALL", "CUT ada cy bo cy"])
@@ -906,8 +882,7 @@ test "a wire stays until it's cut, or one of its boards is removed" {
 
 test "while no explanation fits, no wire is suggested, but the wiring can be asked about" {
   with_three_boards(() => {
-    expect send("ada", "NEXT") == "TEST 1 bo"
-    expect send("ada", "REPORT 1 FAIL") == "OK"
+    have_ada_fail_bo()
     command(["LIMIT 0"])
     expect send("owner", "SUGGEST WIRE") == "UNEXPLAINED 0"
     expect send("owner", "TOLERANCE") == "TOLERATES 1"
@@ -985,7 +960,7 @@ test "on any wiring, as many faults as it tolerates are all found" (seed: u64) {
 test "boards that race with a cut keep a confirmed verdict, and no ticket" {
   with_three_boards(() => {
     cut = prepare_each_cut()
-    expect send("ada again", "BOARD {key_of("ada")}") == "OK"
+    sign_in_board("ada again")
     (reported, next, was_cut) = simulate(
       only: [],
       () => tasks.all(
@@ -1008,7 +983,7 @@ test "whatever fails, a test and its ticket go together, and a confirmed cut is 
     reply = simulate(() => send("owner", cut))
 
     cut_the_power()
-    expect send("ada again", "BOARD {key_of("ada")}") == "OK"
+    sign_in_board("ada again")
     found = "{wires("after")}/{send("ada again", "REPORT 1 FAIL")}"
     expect found == "OK 4/wiring listed/ada tests/bo tests/cy tests/ERR stale"
       or (found == "{before}/OK" and reply != "OK")
@@ -1022,7 +997,7 @@ test "whatever fails, wires are listed all together or not at all, and confirmed
     reply = simulate(() => send("owner", "WIRE ada bo cy"))
     if is_repeated {
       sign_in_owner("again")
-      expect send("again", "WIRE ada bo cy") == "OK"
+      command(["WIRE ada bo cy"], "again")
     }
 
     cut_the_power()
@@ -1039,7 +1014,7 @@ const saved_before_wiring = embed "../test/before_wiring/"
 test "a bench that was saved before there was wiring carries on, with every test possible" {
   with_server(saved_before_wiring, () => {
     expect wires() == no_wires
-    expect send("cy", "BOARD {key_of("cy")}") == "OK"
+    sign_in_board("cy")
     expect send("cy", "REPORT 2 PASS") == "OK"
     expect send("owner", "STATUS")
       == "OK 5\nlimit 1\nexplanations 1\ncleared ada cy\ncondemned bo\nuncertain"
@@ -1064,11 +1039,9 @@ test "a wire between the two boards turns round, and stays so after a crash" {
   with_ring(() => {
     command(["SWAP ada bo"])
 
-    kill()
-    start([])
-    sign_in_owner("after")
+    kill_and_restart()
     expect wires("after") == ring_with_ada_and_bo_swapped
-    for name in ["ada", "bo"] { expect send("{name} again", "BOARD {key_of(name)}") == "OK" }
+    for name in ["ada", "bo"] { sign_in_board("{name} again") }
     expect send("ada again", "NEXT") == "TEST 1 cy"
     expect send("bo again", "NEXT") == "TEST 2 ada"
   })
@@ -1088,8 +1061,7 @@ test "after a swap the round carries on, over the same connections" {
 test "verdicts go with the boards, and not with their sockets" {
   with_three_boards(() => {
     command(["WIRING LISTED", "WIRE ada bo", "WIRE bo ada", "WIRE cy ada"])
-    expect send("ada", "NEXT") == "TEST 1 bo"
-    expect send("ada", "REPORT 1 FAIL") == "OK"
+    have_ada_fail_bo()
     status = send("owner", "STATUS")
 
     command(["SWAP ada bo"])
@@ -1224,7 +1196,7 @@ test "whatever fails, a swap happens whole or not at all, and a confirmed one is
     reply = simulate(() => send("owner", "SWAP ada bo"))
 
     cut_the_power()
-    for name in ["ada", "cy"] { expect send("{name} again", "BOARD {key_of(name)}") == "OK" }
+    for name in ["ada", "cy"] { sign_in_board("{name} again") }
     found = "{wires("after")}/{send("ada again", "REPORT 1 FAIL")}"
     expect found == "{ring_with_ada_and_bo_swapped}/ERR stale"
       or (found == "{ring}/OK" and reply != "OK")
@@ -1241,7 +1213,7 @@ test "WIRES doesn't show a swap that's still being saved, but does once a later 
     sign_in_owner("again")
     expect wires("again") == ring
 
-    expect send("again", "LIMIT 1") == "OK"
+    command(["LIMIT 1"], "again")
     expect wires("again") == ring_with_ada_and_bo_swapped
   })
 }
@@ -1250,7 +1222,7 @@ test "whatever fails, once a later change gets OK, WIRES says for good whether a
   with_ring(() => {
     _ = simulate(() => send("owner", "SWAP ada bo"))
     sign_in_owner("again")
-    expect send("again", "LIMIT 1") == "OK"
+    command(["LIMIT 1"], "again")
     seen = wires("again")
 
     wait(1m)
@@ -1267,9 +1239,9 @@ test "a swap that arrives after the owner has checked and resent it is stale" {
     sign_in_owner("older")
     expect write_bytes("older", "SWAP ada", 1s).bytes() == ""
     sign_in_owner("newer")
-    expect send("newer", "LIMIT 1") == "OK"
+    command(["LIMIT 1"], "newer")
     expect wires("newer") == ring
-    expect send("newer", "SWAP ada bo") == "OK"
+    command(["SWAP ada bo"], "newer")
 
     expect send("older", " bo") == "ERR stale"
     expect wires("older") == ring_with_ada_and_bo_swapped
@@ -1282,15 +1254,15 @@ test "only the owner's change on a newer connection makes a swap stale, and noth
     for name in ["older", "newer"] { sign_in_owner(name) }
     expect wires("newer") == ring
     expect send("newer", "LIMIT 9") == "ERR bad"
-    expect send("cy again", "BOARD {key_of("cy")}") == "OK"
+    sign_in_board("cy again")
     expect send("cy again", "NEXT") == "TEST 1 di"
-    for name in ["older", "newer"] { expect send(name, "SWAP ada bo") == "OK" }
+    for name in ["older", "newer"] { command(["SWAP ada bo"], name) }
 
     for request in ["SWAP ada bo", "SWAP ada zed", "SWAP ada ada", "SWAP ada bo cy", "SWAP"] {
       expect send("older", request) == "ERR stale"
     }
 
-    expect send("older", "LIMIT 2") == "OK"
+    command(["LIMIT 2"], "older")
     expect send("older", "SWAP ada bo") == "ERR stale"
     expect wires("older") == ring
     expect send("cy again", "REPORT 1 PASS") == "OK"
@@ -1301,13 +1273,13 @@ test "only the owner's change on a newer connection makes a swap stale, and noth
 // step, and after the last.
 fn check_and_resend(meanwhile: fn(Int)) {
   meanwhile(0)
-  expect send("checker", "OWNER {spare_token}") == "OK"
+  sign_in_owner("checker", spare_token)
   meanwhile(1)
-  expect send("checker", "LIMIT 1") == "OK"
+  command(["LIMIT 1"], "checker")
   meanwhile(2)
   seen = wires("checker")
   meanwhile(3)
-  if seen == ring { expect send("checker", "SWAP ada bo") == "OK" }
+  if seen == ring { command(["SWAP ada bo"], "checker") }
   meanwhile(4)
 }
 
@@ -1335,7 +1307,7 @@ test "however a late swap races with the owner's check, the wires trade exactly 
       ),
     )
     expect late == if seen == "OK/{ring}" { "ERR stale" } else { "OK" }
-    if seen == "OK/{ring}" { expect send("checker", "SWAP ada bo") == "OK" }
+    if seen == "OK/{ring}" { command(["SWAP ada bo"], "checker") }
     expect wires("checker") == ring_with_ada_and_bo_swapped
   })
 }
@@ -1355,10 +1327,10 @@ test "any change makes swaps stale on a connection that was opened earlier, when
   with_ring(() => {
     expect is_open("older")
     sign_in_owner("newer")
-    expect send("newer", change) == "OK"
+    command([change], "newer")
     close("newer")
 
-    expect send("older", "OWNER {spare_token}") == "OK"
+    sign_in_owner("older", spare_token)
     expect send("older", "SWAP ada bo") == "ERR stale"
   })
 }
@@ -1366,7 +1338,7 @@ test "any change makes swaps stale on a connection that was opened earlier, when
 test "a swap is still stale after the disk has failed and recovered" {
   with_ring(() => {
     sign_in_owner("newer")
-    expect send("newer", "LIMIT 1") == "OK"
+    command(["LIMIT 1"], "newer")
     set_disk_fault(each(:full, :error))
     expect send("cy", "NEXT") == "ERR down"
 
@@ -1385,9 +1357,9 @@ test "a board that's added back signs in again, and then loses no connection to 
     for name in [first, second] { command(["ADD {name} {key_of(name)}"]) }
     expect is_shut_out("ada")
 
-    expect send("ada again", "BOARD {key_of("ada")}") == "OK"
+    sign_in_board("ada again")
     expect send("ada again", "NEXT") == "TEST 1 bo"
-    for number in 1..=4 { expect send("bo {number}", "BOARD {key_of("bo")}") == "OK" }
+    for number in 1..=4 { sign_in_board("bo {number}") }
     expect send("ada again", "REPORT 1 PASS") == "OK"
     expect send("owner", "VERDICTS") == "OK 1\nada passed bo"
   })
@@ -1416,21 +1388,21 @@ test "a replacement that keeps the key, or is rejected, keeps the connections" {
 
 test "a board that signs in as it's removed and added back still works on only four connections" {
   with_three_boards(() => {
-    racers = List.filled_by(4, number => "racer {number}")
+    racers = List.filled_by(4, number => "ada racing {number}")
     requests = ["REMOVE ada", "REMOVE bo", "ADD bo {key_of("bo")}", "ADD ada {key_of("ada")}"]
     (greetings, _) = simulate(
       only: [],
       () => tasks.all(
-        () => tasks.map(racers, name => send(name, "BOARD {key_of("ada")}")),
+        () => tasks.map(racers, name => send_key(name)),
         () => for request in requests { command([request]) },
       ),
     )
-    for number in 0..4 { expect send("ada {number}", "BOARD {key_of("ada")}") == "OK" }
+    for number in 0..4 { sign_in_board("ada {number}") }
     for at, name in racers {
       expect greetings[at] == "ERR denied" or not is_open(name) or is_shut_out(name)
     }
 
-    for number in 0..4 { expect send("bo {number}", "BOARD {key_of("bo")}") == "OK" }
+    for number in 0..4 { sign_in_board("bo {number}") }
     for number in 0..4 { expect send("ada {number}", "NEXT") == "TEST 1 bo" }
   })
 }
@@ -1439,7 +1411,7 @@ test "a board that signs in while its new key is still being saved is shut out t
   with_three_boards(() => {
     set_disk_fault(:slow(2s))
     expect write_bytes("owner", "REPLACE ada {key_of("new-ada")}\n", 200ms).bytes() == ""
-    expect send("ada again", "BOARD {key_of("ada")}") == "OK"
+    sign_in_board("ada again")
     expect write_bytes("owner", "", 10s).bytes() == "OK\n"
 
     command(["REPLACE ada {key_of("ada")}"])
@@ -1463,8 +1435,7 @@ test "a change that can't be saved shuts nobody out, and lets nobody back in" {
 
 test "neither of the owner's tokens can be made a board's key" {
   with_three_boards(() => {
-    expect send("ada", "NEXT") == "TEST 1 bo"
-    expect send("ada", "REPORT 1 FAIL") == "OK"
+    have_ada_fail_bo()
     for token in [owner_token, spare_token] {
       expect send("owner", "ADD di {token}") == "ERR bad"
       expect send("owner", "REPLACE ada {token}") == "ERR bad"
@@ -1479,13 +1450,13 @@ test "a board whose saved key is now an owner's token goes on working, and can g
   with_three_boards(() => {
     send_sigterm()
     start(["OWNER_TOKENS=me:{owner_token},careless:{key_of("ada")}"])
-    expect send("ada again", "BOARD {key_of("ada")}") == "OK"
+    sign_in_board("ada again")
     expect send("ada again", "NEXT") == "TEST 1 bo"
 
     sign_in_owner("after")
     expect send("after", "REPLACE ada {key_of("ada")}") == "ERR bad"
     expect send("ada again", "REPORT 1 PASS") == "OK"
-    expect send("after", "REPLACE ada {key_of("new-ada")}") == "OK"
+    command(["REPLACE ada {key_of("new-ada")}"], "after")
   })
 }
 
@@ -1511,7 +1482,7 @@ test "a board that was saved with a longer key goes on working, and can get a sh
 
     command(["REPLACE di {key_of("di")}"])
     expect is_shut_out("di")
-    expect send("di again", "BOARD {key_of("di")}") == "OK"
+    sign_in_board("di again")
   })
 }
 
@@ -1606,7 +1577,7 @@ fn Session.pick(edit self, choices: [Text]) -> Text { choices[@rng.below(choices
 fn Session.connect_as_owner(edit self) {
   @owners_opened += 1
   @owners.push(@owners_opened)
-  expect send("owner {@owners_opened}", "OWNER {@pick(session_tokens)}") == "OK"
+  sign_in_owner("owner {@owners_opened}", @pick(session_tokens))
 }
 
 // The newest connection is used most, so that most swaps aren't stale.

@@ -68,17 +68,26 @@ pub fn is_open(connection: Str) -> Bool {
   not reply.is_closed()
 }
 
-pub fn is_shut_out(connection: Str) -> Bool {
-  reply = write_bytes(connection, "NEXT\n", 10s)
-  reply.bytes() == "ERR denied\n" and reply.is_closed()
+// Sends these bytes, and returns what the server says before it closes the connection, as it must.
+pub fn last_words(connection: Str, bytes: [u8], timeout: Duration = 1s) -> Text {
+  reply = write_bytes(connection, bytes, timeout)
+  expect reply.is_closed()
+  reply.bytes().utf8_lossy()
+}
+
+pub fn is_shut_out(connection: Str, request: Str = "NEXT") -> Bool {
+  last_words(connection, "{request}\n") == "ERR denied\n"
 }
 
 // ## The owner
 
-pub fn sign_in_owner(connection: Str) { expect send(connection, "OWNER {owner_token}") == "OK" }
+pub fn sign_in_owner(connection: Str, token: Str = owner_token) {
+  expect send(connection, "OWNER {token}") == "OK"
+}
 
-pub fn command(requests: [Str]) {
-  for request in requests { expect send("owner", request) == "OK" }
+// Sends changes that have to be accepted.
+pub fn command(requests: [Str], connection: Str = "owner") {
+  for request in requests { expect send(connection, request) == "OK" }
 }
 
 // Returns the last three lines of the status, with slashes between.
@@ -89,10 +98,24 @@ pub fn wires(connection: Str = "owner") -> Text { send(connection, "WIRES").repl
 
 // ## The boards
 
+// Sends the key of the board that the connection is named for, and returns the reply.
+pub fn send_key(connection: Str) -> Text {
+  (name, _) = connection.cut(' ')
+  send(connection, "BOARD {key_of(name)}")
+}
+
+pub fn sign_in_board(connection: Str) { expect send_key(connection) == "OK" }
+
 // Adds a board, and signs it in on a connection of the same name.
 pub fn add_board(name: Str) {
-  expect send("owner", "ADD {name} {key_of(name)}") == "OK"
-  expect send(name, "BOARD {key_of(name)}") == "OK"
+  command(["ADD {name} {key_of(name)}"])
+  sign_in_board(name)
+}
+
+// This has to be the bench's first test, so its ticket is 1.
+pub fn have_ada_fail_bo() {
+  expect send("ada", "NEXT") == "TEST 1 bo"
+  expect send("ada", "REPORT 1 FAIL") == "OK"
 }
 
 // Has a board run tests until it's told to wait. A faulty one says the opposite of the truth.
