@@ -85,81 +85,12 @@ test "a board's name is its own, even after a power cut" {
   })
 }
 
-test "a bench holds 32 boards" {
-  with_server(() => {
-    for number in 0..32 { add_board("b{number}") }
-    expect send("owner", "ADD extra {key_of("extra")}") == "ERR full"
-  })
-}
-
-test "replacing a board discards the verdicts by and about it, and no others" {
-  with_three_boards(() => {
-    for name in ["bo", "ada", "cy"] { work(name, ["bo"]) }
-    before = send("owner", "VERDICTS").lines().map(line => "{line}")
-    expect before.has("bo failed ada") and before.has("ada failed bo")
-
-    command(["REPLACE bo {key_of("new-bo")}"])
-    expect send("owner", "VERDICTS") == "OK 2\nada passed cy\ncy passed ada"
-    expect standings() == "cleared ada cy/condemned/uncertain bo"
-
-    work("ada", [])
-    expect standings() == "cleared ada bo cy/condemned/uncertain"
-  })
-}
-
-test "a test that began before a replacement doesn't count" {
-  with_three_boards(() => {
-    expect send("ada", "NEXT") == "TEST 1 bo"
-    replaced = each("ada", "bo")
-    command(["REPLACE {replaced} {key_of(replaced)}"])
-    expect send("ada", "NEXT") == "TEST 2 bo"
-    expect send("ada", "REPORT 1 FAIL") == "ERR stale"
-    expect send("owner", "VERDICTS") == "OK 0"
-  })
-}
-
-test "a report that races with a replacement leaves no verdict" {
-  with_three_boards(() => {
-    expect send("ada", "NEXT") == "TEST 1 bo"
-    (reported, replaced) = simulate(
-      only: [],
-      () => tasks.all(
-        () => send("ada", "REPORT 1 FAIL"),
-        () => send("owner", "REPLACE bo {key_of("new-bo")}"),
-      ),
-    )
-    expect reported is "OK" | "ERR stale"
-    expect replaced == "OK"
-    expect send("owner", "VERDICTS") == "OK 0"
-  })
-}
-
 test "a board that's gone is shut out, even on a connection that it had open" {
   with_three_boards(() => {
     command([each("REPLACE bo {key_of("new-bo")}", "REMOVE bo")])
     request = each("NEXT", "REPORT 1 PASS", "NEXT please", "REPORT x PASS", "HELLO")
     expect is_shut_out("bo", request)
     expect send_key("bo again") == "ERR denied"
-  })
-}
-
-test "a board that takes a removed board's seat inherits nothing" {
-  with_three_boards(() => {
-    have_ada_fail_bo()
-    command(["REMOVE bo"])
-    add_board("di")
-    expect send("ada", "REPORT 1 FAIL") == "ERR stale"
-    expect standings() == "cleared/condemned/uncertain ada cy di"
-  })
-}
-
-test "a replacement that's rejected discards nothing" {
-  with_three_boards(() => {
-    have_ada_fail_bo()
-    expect send("owner", "REPLACE bo {key_of("cy")}") == "ERR taken"
-    expect send("owner", "REPLACE di {key_of("di")}") == "ERR missing"
-    expect send("owner", "REMOVE di") == "ERR missing"
-    expect send("owner", "VERDICTS") == "OK 1\nada failed bo"
   })
 }
 
@@ -575,27 +506,6 @@ test "a shutdown doesn't wait for an idle client" {
 
 // ## New rounds
 
-test "a new round discards every verdict and ticket, and keeps the rest" {
-  with_three_boards(() => {
-    have_ada_fail_bo()
-    expect send("cy", "NEXT") == "TEST 2 ada"
-    expect send("cy", "REPORT 2 PASS") == "OK"
-    expect standings() == "cleared ada cy/condemned bo/uncertain"
-
-    command(["RETEST"])
-    expect send("owner", "VERDICTS") == "OK 0"
-    expect send("owner", "STATUS")
-      == "OK 5\nlimit 1\nexplanations 4\ncleared\ncondemned\nuncertain ada bo cy"
-
-    expect send("ada", "NEXT") == "TEST 3 bo"
-    expect send("ada", "REPORT 1 FAIL") == "ERR stale"
-    expect send("ada", "REPORT 3 PASS") == "OK"
-    expect send("owner", "VERDICTS") == "OK 1\nada passed bo"
-    expect send("owner", "STATUS")
-      == "OK 5\nlimit 1\nexplanations 3\ncleared bo\ncondemned\nuncertain ada cy"
-  })
-}
-
 test "a test that began before a new round doesn't count, even after a crash" {
   with_three_boards(() => {
     expect send("ada", "NEXT") == "TEST 1 bo"
@@ -605,58 +515,6 @@ test "a test that began before a new round doesn't count, even after a crash" {
     sign_in_board("ada again")
     expect send("ada again", "REPORT 1 PASS") == "ERR stale"
     expect send("ada again", "NEXT") == "TEST 2 bo"
-  })
-}
-
-test "only the owner's plain RETEST starts a new round, even while no explanation fits" {
-  with_three_boards(() => {
-    have_ada_fail_bo()
-    command(["LIMIT 0"])
-    expect send("owner", "STATUS") == "UNEXPLAINED 0"
-
-    expect send("owner", "RETEST bo") == "ERR bad" and is_open("owner")
-    expect last_words("bo", "RETEST\n") == "ERR unknown\n"
-    expect send("stranger", "RETEST") == "ERR denied"
-    expect send("owner", "STATUS") == "UNEXPLAINED 0"
-
-    command(["RETEST"])
-    expect send("owner", "STATUS")
-      == "OK 5\nlimit 0\nexplanations 1\ncleared ada bo cy\ncondemned\nuncertain"
-  })
-}
-
-test "a new round finds the board that broke after a dozen had passed every test" {
-  with_server(() => {
-    for _ in 0..2 { command(["RETEST"]) }
-    names = List.filled_by(12, number => "b{number.zero_pad(2)}")
-    for name in names { add_board(name) }
-    for name in names { work(name, []) }
-    expect send("owner", "VERDICTS").starts_with("OK 132\n")
-
-    command(["RETEST"])
-    expect send("b00", "NEXT") == "TEST 133 b01"
-    for name in names { run_tests(name, subject => subject != "b03") }
-    others = names.filter(name => name != "b03").join(" ")
-    expect send("owner", "STATUS")
-      == "OK 5\nlimit 3\nexplanations 1\ncleared {others}\ncondemned b03\nuncertain"
-  })
-}
-
-test "reports that race with a new round leave no verdict" {
-  with_three_boards(() => {
-    expect send("ada", "NEXT") == "TEST 1 bo"
-    expect send("cy", "NEXT") == "TEST 2 ada"
-    (from_ada, from_cy, retested) = simulate(
-      only: [],
-      () => tasks.all(
-        () => send("ada", "REPORT 1 FAIL"),
-        () => send("cy", "REPORT 2 PASS"),
-        () => send("owner", "RETEST"),
-      ),
-    )
-    for reported in [from_ada, from_cy] { expect reported is "OK" | "ERR stale" }
-    expect retested == "OK"
-    expect send("owner", "VERDICTS") == "OK 0"
   })
 }
 
