@@ -1,14 +1,10 @@
-// These tests run the real main on a simulated network, disk and clock.
+// Random sessions, in which each reply is compared with the model's.
 import random
 import server/scenarios { close, kill, power_loss, start }
-import ./scenes/helpers {
-  is_open, key_of, owner_token, send, sign_in_owner, spare_token, with_server,
-}
+import ./helpers { is_open, key_of, owner_token, send, sign_in_owner, spare_token, with_server }
 import ./model { Model }
 
 with scenarios
-
-// ## Random sessions
 
 // There are few of each, so that names and keys often clash, and are used again.
 const session_names: List<Text> = ["ada", "bo", "cy", "di", "ed"]
