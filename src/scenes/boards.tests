@@ -2,8 +2,8 @@
 import tasks
 import server/scenarios
 import ./helpers {
-  add_board, command, have_ada_fail_bo, key_of, send, standings, with_server, with_three_boards,
-  work,
+  add_board, command, have_ada_fail_bo, key_of, owner_token, send, standings, with_server,
+  with_three_boards, work,
 }
 
 with scenarios
@@ -12,6 +12,18 @@ test "a bench holds 32 boards" {
   with_server(() => {
     for number in 0..32 { add_board("b{number}") }
     expect send("owner", "ADD extra {key_of("extra")}") == "ERR full"
+  })
+}
+
+test "a full bench gives any other reason for a refusal first, and has room after a removal" {
+  with_server(() => {
+    for number in 0..32 { add_board("b{number}") }
+    expect send("owner", "ADD b0 {key_of("b1")}") == "ERR exists"
+    expect send("owner", "ADD zed {key_of("b1")}") == "ERR taken"
+    expect send("owner", "REPLACE zed {key_of("b1")}") == "ERR missing"
+    expect send("owner", "ADD b0 {owner_token}") == "ERR bad"
+    expect send("owner", "ADD zed {key_of("zed")}") == "ERR full"
+    command(["REMOVE b7", "ADD zed {key_of("zed")}"])
   })
 }
 

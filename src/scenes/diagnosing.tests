@@ -105,6 +105,39 @@ test "a board can report only its own tests, and only in the right form" {
   })
 }
 
+test "while no explanation fits, a board is told to wait, but its report still counts" {
+  with_three_boards(() => {
+    expect send("ada", "NEXT") == "TEST 1 bo"
+    expect send("cy", "NEXT") == "TEST 2 ada"
+    command(["LIMIT 0"])
+    expect send("ada", "REPORT 1 FAIL") == "OK"
+    expect send("owner", "EXPLAIN 100") == "UNEXPLAINED 0"
+    expect send("cy", "NEXT") == "WAIT"
+    expect send("cy", "REPORT 2 PASS") == "OK"
+
+    command(["LIMIT 1"])
+    expect send("owner", "EXPLAIN") == "OK 1\nfaulty bo"
+  })
+}
+
+test "a condemned board is told to wait, but its report still counts" {
+  with_three_boards(() => {
+    expect send("ada", "NEXT") == "TEST 1 bo"
+    expect send("cy", "NEXT") == "TEST 2 ada"
+    expect send("bo", "NEXT") == "TEST 3 ada"
+    expect send("ada", "REPORT 1 FAIL") == "OK"
+    expect send("cy", "REPORT 2 PASS") == "OK"
+    expect standings() == "cleared ada cy/condemned bo/uncertain"
+    expect send("bo", "NEXT") == "WAIT"
+    expect send("bo", "REPORT 3 FAIL") == "OK"
+
+    command(["LIMIT 2"])
+    expect send("owner", "STATUS")
+      == "OK 5\nlimit 2\nexplanations 3\ncleared\ncondemned\nuncertain ada bo cy"
+    expect send("bo", "NEXT") == "TEST 4 cy"
+  })
+}
+
 test "boards that all work at once find the liar" {
   with_three_boards(() => {
     simulate(only: [], () => {

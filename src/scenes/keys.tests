@@ -59,6 +59,20 @@ test "a key may have 200 bytes, even with the longest name, and no more" {
   })
 }
 
+test "a key is measured in bytes, and not in characters" {
+  with_server(() => {
+    for count in [7, 100] {
+      expect send("owner", "ADD ada {"é".repeat(count)}k") == "ERR bad"
+    }
+
+    for count in [8, 100] {
+      (name, key) = ("b{count}", "é".repeat(count))
+      command(["ADD {name} {key}"])
+      expect send(name, "BOARD {key}") == "OK"
+    }
+  })
+}
+
 test "neither of the owner's tokens can be made a board's key" {
   with_three_boards(() => {
     have_ada_fail_bo()

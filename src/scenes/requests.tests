@@ -2,6 +2,7 @@
 import server/scenarios { close, wait, write_bytes }
 import ./helpers {
   add_board, command, is_open, key_of, last_words, send, sign_in_owner, standings, with_server,
+  with_three_boards,
 }
 
 with scenarios
@@ -31,10 +32,19 @@ test "a malformed request is rejected, and the connection carries on" {
   })
 }
 
+test "a tab separates words, and a number may have a leading zero but no sign" {
+  with_three_boards(() => {
+    command(["LIMIT\t02"])
+    expect send("owner", "LIMIT +1") == "ERR bad"
+    expect send("owner", "STATUS").lines()[1] == "limit 2"
+  })
+}
+
 test "a line that isn't a command closes the connection, and the lines after it aren't run" {
   with_server(() => {
     sign_in_owner("confused")
-    expect last_words("confused", "HELLO\nADD ada {key_of("ada")}\n") == "ERR unknown\n"
+    line = each("HELLO", "", "status")
+    expect last_words("confused", "{line}\nADD ada {key_of("ada")}\n") == "ERR unknown\n"
     add_board("ada")
   })
 }

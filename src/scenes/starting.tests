@@ -2,9 +2,14 @@
 import json
 import random
 import shlex
-import server/scenarios { checkpoint, main_host, send_sigterm, start_command }
+import server/scenarios {
+  checkpoint, main_host, read_file_bytes, send_sigterm, start_command, write_file,
+}
 import ../main
-import ./helpers { add_board, no_wires, owner_token, send, sign_in_board, wires, with_server }
+import ./helpers {
+  add_board, command, no_wires, owner_token, send, sign_in_board, wires, with_server,
+  with_three_boards,
+}
 
 with scenarios
 
@@ -79,6 +84,26 @@ test "however the tokens are written, they all sign in, or the server says why n
 }
 
 // ## The data folder
+
+// Starts another server on the same data folder, which has to exit without listening.
+fn exit_code_of_another_server() -> Int? {
+  server = start_command("OWNER_TOKENS=me:{owner_token} --listen 127.0.0.1:8091 --data data")
+  code = server.wait_for_exit(1m)
+  expect not server.stdout().contains("listening")
+  code
+}
+
+test "a server exits with 3 if its data is in use, and with 4 if it's damaged" {
+  with_three_boards(() => {
+    expect exit_code_of_another_server() == 3
+    command(["LIMIT 2"])
+
+    send_sigterm()
+    saved = read_file_bytes("data/state.1") else panic("the bench is saved there")
+    write_file("data/state.1", saved[..100])
+    expect exit_code_of_another_server() == 4
+  })
+}
 
 // The last server that had no wiring saved this. On the bench of three, ada has failed bo under
 // ticket 1, and cy holds ticket 2, to test ada.
