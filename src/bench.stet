@@ -1,6 +1,6 @@
 // The boards on the bench, their wiring, the tests that they were given and their verdicts. Other
 // modules can't write its fields, and each method makes its own checks.
-part bench_terms
+part bench_proof, bench_terms
 
 import bytes { Bytes }
 import ./board_keys { KeyHash }
@@ -188,26 +188,6 @@ pub fn Bench.swap(edit self, one: Name, other: Name) {
   seat = @seat_named(one) else fail Rejection.missing
   other_seat = @seat_named(other) else fail Rejection.missing
   @rewire(@wiring.swapped(seat, other_seat))
-}
-
-// A second swap of the same two boards, in either order, puts the wiring back.
-pub proof fn second_swap_undoes_first(
-  start: Bench,
-  once: Bench,
-  twice: Bench,
-  one: Name,
-  other: Name,
-) {
-  require once.has_swapped(start, one, other)
-  require twice.has_swapped(once, one, other) or twice.has_swapped(once, other, one)
-
-  claim twice.wiring.mode == start.wiring.mode
-  claim every wire: Test { twice.wiring.wires.has(wire) == start.wiring.wires.has(wire) } by {
-    if start.boards.get(wire.tester) is some(tester)
-        and start.boards.get(wire.subject) is some(subject) {
-      prove twice.has_wire(tester.name, subject.name) == start.has_wire(tester.name, subject.name)
-    }
-  }
 }
 
 // A test that's no longer possible loses its ticket, since its tester may have found the subject

@@ -82,6 +82,8 @@ fn next_test(edit bench: Bench, tester: Seat) -> Text {
   }
 }
 
+// ## What WAIT promises
+
 // If the wiring tolerates the limit, and every healthy board is told to wait, nobody is uncertain.
 pub proof fn waiting_means_settled(bench: Bench, broken: SeatSet) {
   require bench.fault_limit <= tolerance_of(bench.evidence().boards, bench.wiring)

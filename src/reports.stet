@@ -1,4 +1,6 @@
 // The replies to the owner's questions.
+part reports_proof
+
 import ./bench { Bench, Name }
 import ./diagnosis { diagnose }
 import ./evidence { Evidence, Test, Verdict }
@@ -29,25 +31,6 @@ pub fn status(bench: Bench) -> Text {
     line_of_names(bench, "condemned", found.condemned),
     line_of_names(bench, "uncertain", found.uncertain),
   ])
-}
-
-// Whatever the broken boards said, the owner never reads a good board's name after "condemned", or
-// a bad one's after "cleared".
-pub proof fn status_misjudges_nobody(bench: Bench, broken: SeatSet, seat: Seat) {
-  require bench.evidence().is_explained_by(broken), bench.boards.has(seat)
-
-  claim status(bench).parts('\n') is [_, _, _, cleared, condemned, _]
-    and not mentions(if broken.has(seat) { cleared } else { condemned }, name_of(bench, seat))
-
-  // The diagnosis has the right seats, and no two boards share a name.
-  diagnosis.nobody_is_misjudged(bench.evidence(), broken)
-  if diagnose(bench.evidence()) is some(found) and status(bench) returns reply {
-    lines = reply.parts('\n')
-    only_those_are_mentioned(lines[3], "cleared", bench, found.cleared, seat)
-
-    // The same goes for the next line.
-    only_those_are_mentioned(lines[4], "condemned", bench, found.condemned, seat)
-  }
 }
 
 // Lists a page of the explanations, the smallest first.
@@ -145,35 +128,6 @@ pub fn tolerated_faults(bench: Bench) -> Text {
   "TOLERATES {tolerance_of(bench.evidence().boards, bench.wiring)}"
 }
 
-// No swap changes the reply to TOLERANCE.
-pub proof fn swap_keeps_tolerated_faults(before: Bench, after: Bench, one: Name, other: Name) {
-  require before.can_swap(one, other), after.has_swapped(before, one, other)
-
-  claim tolerated_faults(after) == tolerated_faults(before)
-
-  prove every seat, board in before.boards { before.seat_named(board.name) == seat }
-
-  if before.seat_named(one) is some(seat) and before.seat_named(other) is some(other_seat) {
-    prove every wire: Test {
-      after.wiring.wires.has(wire) == before.wiring.wires.has(wire.swapped(seat, other_seat))
-    } by {
-      if after.boards.get(wire.tester) is some(tester)
-          and after.boards.get(wire.subject) is some(subject) {
-        prove after.has_wire(tester.name, subject.name) == after.wiring.wires.has(wire)
-      }
-    }
-
-    prove after.evidence().boards == before.evidence().boards
-    tolerance.swapping_keeps_tolerance(
-      before.evidence().boards,
-      before.wiring,
-      after.wiring,
-      seat,
-      other_seat,
-    )
-  }
-}
-
 fn unexplained(bench: Bench) -> Text { "UNEXPLAINED {bench.fault_limit}" }
 
 fn listing(lines: [Text]) -> Text {
@@ -253,19 +207,4 @@ spec fn mentions(line: [u8], name: [u8]) -> Bool { line.parts(' ')[1..].has(name
 
 spec fn name_of(bench: Bench, seat: Seat) -> [u8] {
   if bench.boards.get(seat) is some(board) { board.name.bytes } else { [] }
-}
-
-proof fn only_those_are_mentioned(
-  line: [u8],
-  label: [u8],
-  bench: Bench,
-  seats: [Seat],
-  seat: Seat,
-) {
-  require names_exactly(line, label, bench, seats), bench.boards.has(seat)
-  claim if mentions(line, name_of(bench, seat)) { seats.has(seat) }
-
-  prove every other in seats {
-    other == seat or name_of(bench, other) != name_of(bench, seat)
-  }
 }
