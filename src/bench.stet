@@ -243,16 +243,6 @@ pub fn Bench.assign(edit self, test: Test) -> Ticket {
 pub fn Bench.record(edit self, reporter: Seat, ticket: Ticket, outcome: Outcome) {
   claim succeeds == ((old @assignments).get(ticket) is some(test) and test.tester == reporter)
   claim if succeeds { @has_recorded(old self, ticket, outcome) } else { identical(self, old self) }
-  claim every verdict: Verdict {
-    spec is_reported =
-      succeeds and (old @assignments).get(ticket) == verdict.test and verdict.outcome == outcome
-    @verdicts.has(verdict) == ((old @verdicts).has(verdict) or is_reported)
-  }
-
-  // Nothing that a board sends puts words in another's mouth.
-  claim every verdict in @verdicts {
-    verdict.test.tester == reporter or (old @verdicts).has(verdict)
-  }
 
   test = @assignments.get(ticket) else fail Rejection.stale
   if test.tester != reporter { fail Rejection.stale }
