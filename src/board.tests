@@ -52,7 +52,7 @@ fn Garage.report(edit self, note: Note) {
 }
 
 // The new board may be broken too.
-fn Garage.swap(edit self, name: Str) {
+fn Garage.replace(edit self, name: Str) {
   @bench.replace(board_named(name))
   if Sim.below(3) == 0 { @broken.add(name) } else { @broken.swap_remove(name) }
   @said.retain(each => each.tester != name and each.subject != name)
@@ -63,7 +63,7 @@ fn Garage.swap(edit self, name: Str) {
 
 fn Garage.take_a_step(edit self) {
   match Sim.below(12) {
-    0 => @swap(sim.one_of(names))
+    0 => @replace(sim.one_of(names))
     1 => {
       @fault_limit = Sim.below(4)
       @bench.set_fault_limit(@fault_limit)
@@ -105,7 +105,7 @@ test "through lies, late reports and replacements, the status is the model's and
     var garage = Garage {}
     for name in names.reversed() {
       garage.bench.add(board_named(name))
-      garage.swap(name)
+      garage.replace(name)
     }
 
     for _ in 0..80 {

@@ -11,7 +11,7 @@ const max_per_seat = 4
 
 pub shared port Places = Roster { admit, release, has }
 
-// Each connection is known by the key that wakes it when it's displaced. The oldest comes first.
+// Each connection is known by the signal that wakes it when it's displaced. The oldest comes first.
 pub type Roster { by_seat: Map<Seat, List<tasks.Notify>> = Map() }
   claim every _, held in @by_seat { held.size <= 4 }
 
@@ -33,15 +33,18 @@ fn Roster.release(edit self, seat: Seat, leaver: tasks.Notify) {
   if edit @by_seat.get(seat) is some(held) { held.retain(each => each != leaver) }
 }
 
-fn Roster.has(self, seat: Seat, key: tasks.Notify) -> Bool {
-  @by_seat.get(seat) is some(held) and held.has(key)
+fn Roster.has(self, seat: Seat, signal: tasks.Notify) -> Bool {
+  @by_seat.get(seat) is some(held) and held.has(signal)
 }
 
-unique type Place { seat: Seat, key: tasks.Notify } cleanup Places.release(seat, key)
+unique type Place { seat: Seat, signal: tasks.Notify } cleanup Places.release(seat, signal)
 
 // Runs `work` in one of the seat's places, and cancels it if a newer connection takes that place.
 pub fn hold<E>(seat: Seat, work: fn() fails E) fails E {
-  place = Place { seat, key: tasks.Notify.new() }
-  Places.admit(seat, place.key)
-  tasks.cancel_when(work, () => _ = place.key.wait_until(() => not Places.has(seat, place.key)))
+  place = Place { seat, signal: tasks.Notify.new() }
+  Places.admit(seat, place.signal)
+  tasks.cancel_when(
+    work,
+    () => _ = place.signal.wait_until(() => not Places.has(seat, place.signal)),
+  )
 }

@@ -41,13 +41,13 @@ fn has_look_alikes(boards: SeatSet, wiring: Wiring, limit: FaultLimit) -> Bool {
 // some of the limit, so a search takes a few thousand steps at most, however many boards there are.
 fn look_alikes(tests: [Test], limit: FaultLimit, start: Rivals) -> Rivals? {
   claim if result is some(found) {
-    found.complete(start, tests, limit) and every seat: Seat {
-      if found.blame(seat) {
-        start.blame(seat) or any test in tests { test.tester == seat }
+    found.are_completion_of(start, tests, limit) and every seat: Seat {
+      if found.has_in_either(seat) {
+        start.has_in_either(seat) or any test in tests { test.tester == seat }
       }
     }
   } else {
-    every rivals: Rivals { not rivals.complete(start, tests, limit) }
+    every rivals: Rivals { not rivals.are_completion_of(start, tests, limit) }
   }
 
   claim terminates
@@ -60,10 +60,10 @@ fn look_alikes(tests: [Test], limit: FaultLimit, start: Rivals) -> Rivals? {
   proof one_more(start.one, telling.tester)
   proof one_more(start.other, telling.tester)
   prove every rivals: Rivals {
-    if rivals.complete(start, tests, limit) {
-      rivals.complete(Rivals { ..start, one }, tests, limit)
-        or rivals.complete(Rivals { ..start, other }, tests, limit)
-        or rivals.complete(Rivals { one, other }, tests, limit)
+    if rivals.are_completion_of(start, tests, limit) {
+      rivals.are_completion_of(Rivals { ..start, one }, tests, limit)
+        or rivals.are_completion_of(Rivals { ..start, other }, tests, limit)
+        or rivals.are_completion_of(Rivals { one, other }, tests, limit)
     }
   }
 

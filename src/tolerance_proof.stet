@@ -2,15 +2,15 @@
 // tolerance.
 part of tolerance
 
-spec fn Rivals.blame(self, seat: Seat) -> Bool { @one.has(seat) or @other.has(seat) }
+spec fn Rivals.has_in_either(self, seat: Seat) -> Bool { @one.has(seat) or @other.has(seat) }
 
-// Whether these are what the search from `start` is looking for. Each board that `start` blames has
-// to be in just the same sets here.
-spec fn Rivals.complete(self, start: Rivals, tests: [Test], limit: Int) -> Bool {
+// Whether these are what the search from `start` is looking for. Each board that's in either of its
+// sets has to be in just the same ones here.
+spec fn Rivals.are_completion_of(self, start: Rivals, tests: [Test], limit: Int) -> Bool {
   @are_within(limit)
     and (every test in tests { not @are_told_apart_by(test) })
     and every seat: Seat {
-      if start.blame(seat) {
+      if start.has_in_either(seat) {
         @one.has(seat) == start.one.has(seat) and @other.has(seat) == start.other.has(seat)
       }
     }
@@ -27,7 +27,7 @@ proof fn subset_by_seats(set: SeatSet, other: SeatSet) {
 
 proof fn completing_only_adds(start: Rivals, tests: [Test], limit: Int) {
   claim every rivals: Rivals {
-    if rivals.complete(start, tests, limit) { start.are_within(limit) }
+    if rivals.are_completion_of(start, tests, limit) { start.are_within(limit) }
   } by {
     subset_by_seats(start.one, rivals.one)
     subset_by_seats(start.other, rivals.other)
@@ -43,8 +43,8 @@ proof fn every_start_is_tried(boards: SeatSet, wiring: Wiring, tests: [Test], li
 
   claim every seat: Seat {
     every rivals: Rivals {
-      if rivals.complete(Rivals { one: SeatSet {}.plus(seat) }, tests, limit)
-          and (every blamed: Seat { boards.has(blamed) or not rivals.blame(blamed) }) {
+      if rivals.are_completion_of(Rivals { one: SeatSet {}.plus(seat) }, tests, limit)
+          and (every blamed: Seat { boards.has(blamed) or not rivals.has_in_either(blamed) }) {
         not tolerates(boards, wiring, limit)
       }
     }
@@ -54,7 +54,7 @@ proof fn every_start_is_tried(boards: SeatSet, wiring: Wiring, tests: [Test], li
 
   claim tolerates(boards, wiring, limit) or any seat: Seat {
     boards.has(seat) and any rivals: Rivals {
-      rivals.complete(Rivals { one: SeatSet {}.plus(seat) }, tests, limit)
+      rivals.are_completion_of(Rivals { one: SeatSet {}.plus(seat) }, tests, limit)
     }
   }
 
@@ -65,7 +65,7 @@ proof fn every_start_is_tried(boards: SeatSet, wiring: Wiring, tests: [Test], li
         and pair.one != pair.other {
       any seat: Seat {
         boards.has(seat) and any rivals: Rivals {
-          rivals.complete(Rivals { one: SeatSet {}.plus(seat) }, tests, limit)
+          rivals.are_completion_of(Rivals { one: SeatSet {}.plus(seat) }, tests, limit)
         }
       }
     }
@@ -80,7 +80,7 @@ proof fn has_a_start(pair: Rivals, boards: SeatSet, tests: [Test], limit: Int) {
   require pair.are_among(boards), pair.are_within(limit)
   require every test in tests { not pair.are_told_apart_by(test) }
   claim pair.one.is_subset_of(pair.other) or any seat: Seat {
-    boards.has(seat) and pair.complete(Rivals { one: SeatSet {}.plus(seat) }, tests, limit)
+    boards.has(seat) and pair.are_completion_of(Rivals { one: SeatSet {}.plus(seat) }, tests, limit)
   }
 }
 
