@@ -15,6 +15,24 @@ pub fn Test.swapped(self, one: Seat, other: Seat) -> Test {
   Test { tester: swapped_seat(@tester, one, other), subject: swapped_seat(@subject, one, other) }
 }
 
+// Returns a test from each of these seats to each, including itself.
+pub fn every_pair(seats: [Seat]) -> List<Test> {
+  claim every test: Test {
+    result.has(test) == (seats.has(test.tester) and seats.has(test.subject))
+  }
+
+  var pairs = List<Test>()
+  for at, tester in seats {
+    invariant every test: Test {
+      pairs.has(test) == (seats[..at].has(test.tester) and seats.has(test.subject))
+    }
+
+    pairs += seats.map(subject => Test { tester, subject })
+  }
+
+  pairs
+}
+
 pub data Verdict { test: Test, outcome: Outcome }
 
 pub data Evidence { boards: SeatSet, fault_limit: FaultLimit, verdicts: List<Verdict> }

@@ -4,7 +4,7 @@
 // the one that rules out the most, whatever its outcome. Those that may rule out none come last,
 // but they still matter. The others always leave an explanation standing, so they'd never show that
 // more boards are broken than the limit allows.
-import ./evidence { Evidence, Outcome, Test, Verdict }
+import ./evidence { Evidence, Outcome, Test, Verdict, every_pair }
 import ./seats { Seat, SeatSet }
 import ./wiring { Wiring }
 
@@ -91,23 +91,6 @@ fn new_tests(evidence: Evidence, wiring: Wiring, scope: Scope) -> List<Test> {
 
   every_pair(evidence.boards.seats())
     .filter(test => scope.has(test, wiring) and is_new(test, evidence))
-}
-
-pub fn every_pair(seats: [Seat]) -> List<Test> {
-  claim every test: Test {
-    result.has(test) == (seats.has(test.tester) and seats.has(test.subject))
-  }
-
-  var pairs = List<Test>()
-  for at, tester in seats {
-    invariant every test: Test {
-      pairs.has(test) == (seats[..at].has(test.tester) and seats.has(test.subject))
-    }
-
-    pairs += seats.map(subject => Test { tester, subject })
-  }
-
-  pairs
 }
 
 fn is_new(test: Test, evidence: Evidence) -> Bool {

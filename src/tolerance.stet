@@ -5,8 +5,7 @@
 // both fit. So the wiring tolerates a limit unless two sets within it look alike.
 part tolerance_proof
 
-import ./evidence { Evidence, FaultLimit, Test, Verdict }
-import ./planning { every_pair }
+import ./evidence { Evidence, FaultLimit, Test, Verdict, every_pair }
 import ./seats { Seat, SeatSet, swapped_seat }
 import ./wiring { Wiring }
 
