@@ -7,8 +7,8 @@ import ./evidence { FaultLimit }
 import ./owner_tokens { OwnerTokens }
 import ./rejection { Rejection }
 import ./reports
+import ./requests
 import ./state
-import ./talk
 
 // Carries out a request from the connection with this number, and returns the reply.
 pub fn respond(arrival: Arrival, words: [Str], tokens: OwnerTokens) -> Text {
@@ -124,7 +124,7 @@ fn make_change(edit bench: Bench, words: [Str], tokens: OwnerTokens) {
 
   // No key that's accepted is an owner's token, or too long to send again after a repair.
   claim if succeeds and words is ["ADD" | "REPLACE", name, key] {
-    not tokens.has(key) and "REPLACE {name} {key}".size <= talk.max_line_size
+    not tokens.has(key) and "REPLACE {name} {key}".size <= requests.max_size
   }
 
   match words {

@@ -3,11 +3,10 @@ import json
 import settings
 import sha256
 import server/config
+import ./requests
 
 const min_size = 16
-const max_size = 250  // what's left of a request after "OWNER "
-
-const rule: Literal = "each token has to be one word, of 16 to 250 bytes"
+const max_size = requests.max_size - "OWNER ".size
 
 const forms: Literal =
   `Write NAME:TOKEN,NAME:TOKEN, or {"TOKEN":"NAME"} if either has a colon, a comma or a quote`
@@ -22,7 +21,10 @@ pub fn OwnerTokens.has(self, text: Str) -> Bool { @hashes.has(sha256.sha256(text
 pub fn from_env() -> OwnerTokens {
   var hashes = List<[u8; 32]>()
   if settings.secret("OWNER_TOKENS") is some(setting) {
-    tokens = parse(setting.expose()) else fail config.invalid("OWNER_TOKENS", "{rule}. {forms}")
+    tokens = parse(setting.expose()) else fail config.invalid(
+      "OWNER_TOKENS",
+      "each token has to be one word, of {min_size} to {max_size} bytes. {forms}",
+    )
     hashes = tokens.map(token => sha256.sha256(token))
   }
 

@@ -12,9 +12,8 @@ import ./owner
 import ./owner_tokens { OwnerTokens }
 import ./places
 import ./rejection { Rejection }
+import ./requests
 import ./state
-
-pub const max_line_size = 256
 
 pub const options: listener.Options = listener.Options {
   max_connections: 256,
@@ -43,13 +42,13 @@ pub fn handle_connection(edit connection: listener.Connection, tokens: OwnerToke
 
 fn serve(edit connection: listener.Connection, tokens: OwnerTokens) {
   // A connection is numbered before it's read, since a sign-in can be held up too.
-  claim before read_request(_) { Arrivals.next called }
+  claim before requests.read_next(_) { Arrivals.next called }
   claim before owner.respond(used, _, _) {
     every Arrivals.next() returned given { given == used }
   }
 
   arrival = Arrivals.next()
-  greeting = read_request(edit connection)
+  greeting = requests.read_next(edit connection)
   caller = sign_in(connection.socket, arrival, greeting.words().list(), tokens)
   connection.evict_when_full = :never  // Only a caller that hasn't signed in gives way to others.
   match caller {
@@ -62,7 +61,7 @@ fn serve(edit connection: listener.Connection, tokens: OwnerTokens) {
 fn answer_requests(edit connection: listener.Connection, caller: Caller, tokens: OwnerTokens) {
   connection.send("OK\n")
   loop {
-    request = read_request(edit connection)
+    request = requests.read_next(edit connection)
     reply = respond(caller, request.words().list(), tokens) catch e {
       match e {
         Rejection(reason) if not reason.ends_connection() => "ERR {reason.name}"
@@ -74,11 +73,6 @@ fn answer_requests(edit connection: listener.Connection, caller: Caller, tokens:
 
     connection.send("{reply}\n")
   }
-}
-
-fn read_request(edit connection: listener.Connection) -> Text {
-  connection.mark_idle()  // A shutdown doesn't wait for a connection that is between requests.
-  connection.read_line(max_line_size).into_text() else fail Rejection.unknown
 }
 
 fn sign_in(socket: net.Conn, arrival: Arrival, words: [Str], tokens: OwnerTokens) -> Caller {
