@@ -27,7 +27,7 @@ type Garage {
 }
 
 fn board_named(name: Str) -> Board {
-  Board { name, key: board_keys.hash_of("the-secret-key-of-{name}") else panic("it's long enough") }
+  Board { name, key: board_keys.hash_of("the-secret-key-of-{name}") }
 }
 
 fn Garage.seat_of(self, name: Str) -> Seat { @bench.seat_named(name) else panic("it's seated") }

@@ -187,9 +187,8 @@ fn parse_board(name: Str, key: Str, tokens: OwnerTokens) -> Board {
     result.name == name and board_keys.hash_of(key) == result.key
   }
 
-  if key.size > board_keys.max_new_key_size { fail Rejection.bad }
-  if tokens.has(key) { fail Rejection.bad }  // The board could sign in as the owner.
-  Board { name: parse_name(name), key: board_keys.hash_of(key) else fail Rejection.bad }
+  if not board_keys.can_be_given(key, tokens) { fail Rejection.bad }
+  Board { name: parse_name(name), key: board_keys.hash_of(key) }
 }
 
 fn parse_number(word: Str) -> Int { word.parse_digits(10) else fail Rejection.bad }

@@ -77,7 +77,7 @@ fn answer_requests(edit connection: listener.Connection, caller: Caller, tokens:
 
 fn sign_in(socket: net.Conn, arrival: Arrival, words: [Str], tokens: OwnerTokens) -> Caller {
   claim if succeeds and result is :board(badge) {
-    words is ["BOARD", key] and board_keys.hash_of(key) == badge.key
+    words is ["BOARD", key] and key.size >= 16 and board_keys.hash_of(key) == badge.key
   }
 
   claim if succeeds and result is :owner(_) { auth_throttle.verify_token_text returned :valid(_) }
@@ -89,10 +89,8 @@ fn sign_in(socket: net.Conn, arrival: Arrival, words: [Str], tokens: OwnerTokens
       :invalid => fail Rejection.denied
       :try_later => fail Rejection.busy
     }
-    ["BOARD", key] => {
-      hash = board_keys.hash_of(key) else fail Rejection.denied
-      :board(state.badge_for(hash) else fail Rejection.denied)
-    }
+    ["BOARD", key] if board_keys.can_be_held(key) =>
+      :board(state.badge_for(board_keys.hash_of(key)) else fail Rejection.denied)
     else => fail Rejection.denied
   }
 }
