@@ -1,12 +1,10 @@
 import ./evidence { FaultLimit }
-import ./examples { evidence_of }
+import ./shorthand { evidence_of, letters_of }
 
 // Returns the boards that are cleared, condemned and uncertain, with slashes between.
 fn judge(boards: Str, fault_limit: FaultLimit, verdicts: Str) -> Text {
   found = diagnose(evidence_of(boards, fault_limit, verdicts)) else return "unexplained"
-  [found.cleared, found.condemned, found.uncertain]
-    .map(seats => seats.map(seat => "{Char(u8(seat) + 'a')}").join(""))
-    .join("/")
+  [found.cleared, found.condemned, found.uncertain].map(seats => letters_of(seats)).join("/")
 }
 
 expect judge("", 3, "") == "//"

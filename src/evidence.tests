@@ -1,7 +1,10 @@
-import ./examples { evidence_of, letters_of }
+import ./shorthand { evidence_of, letters_of }
 
 fn explain(boards: Str, fault_limit: FaultLimit, verdicts: Str) -> List<Text> {
-  evidence_of(boards, fault_limit, verdicts).explanations().map(letters_of).sorted()
+  evidence_of(boards, fault_limit, verdicts)
+    .explanations()
+    .map(faulty => letters_of(faulty.seats()))
+    .sorted()
 }
 
 test "with no verdicts, any set within the limit fits" {

@@ -2,18 +2,16 @@ import random
 import sim
 import ./diagnosis { diagnose }
 import ./evidence { FaultLimit }
-import ./examples { evidence_of, letters_of, seat_of, set_of }
+import ./shorthand { evidence_of, letters_of, seat_of, set_of }
 
 // Returns the tester, the subject, and how many explanations the test is sure to rule out.
 fn pick(boards: Str, fault_limit: FaultLimit, verdicts: Str, scope: Scope = :possible) -> Text {
   match plan(evidence_of(boards, fault_limit, verdicts), Wiring {}, scope) {
-    :run(test, count) => "{letter(test.tester)}{letter(test.subject)} {count}"
+    :run(test, count) => "{letters_of([test.tester, test.subject])} {count}"
     :nothing_useful => "nothing"
     :unexplained => "unexplained"
   }
 }
-
-fn letter(seat: Seat) -> Text { letters_of(SeatSet {}.plus(seat)) }
 
 expect pick("", 1, "") == "nothing"
 expect pick("a", 1, "") == "nothing"
@@ -63,7 +61,7 @@ fn investigate(
 fn some_of_a_dozen(count: Size, seed: u64) -> SeatSet {
   var letters = copy "abcdefghijkl".bytes, rng = random.new(seed)
   rng.shuffle(edit letters)
-  set_of(letters[..count].utf8_lossy())
+  set_of(letters[..count].map(seat_of))
 }
 
 test "up to five liars among a dozen boards are found in two dozen tests" (

@@ -1,12 +1,6 @@
 import random
 import ./evidence { Outcome, Verdict }
-import ./seats { Seat }
-
-fn set_of(seats: [Seat]) -> SeatSet {
-  var set = SeatSet {}
-  for seat in seats { set = set.plus(seat) }
-  set
-}
+import ./shorthand { set_of }
 
 fn first_seats(count: Size) -> SeatSet { SeatSet { bits: u32((1 << count) - 1) } }
 
