@@ -1,6 +1,6 @@
 // The commands of a board. README.md lists them.
+import ./badges { Badge, Badges }
 import ./bench { Bench, Ticket }
-import ./cutoffs { Badge, Cutoffs }
 import ./diagnosis { diagnose }
 import ./evidence { Outcome, Test }
 import ./planning
@@ -16,26 +16,27 @@ pub fn respond(badge: Badge, words: [Str]) -> Text {
   }
 
   claim if succeeds {
-    state.change returned _ and any carry_out(_, _, _, _) returned reply { reply == result }
+    state.change_as_board returned _
+      and any carry_out(_, _, _, _) returned reply { reply == result }
   }
 
   // No request is skipped or run twice, and none is refused once it has run.
-  claim state.change.calls.size == 1
-  claim if state.change returned _ { succeeds }
+  claim state.change_as_board.calls.size == 1
+  claim if state.change_as_board returned _ { succeeds }
 
-  state.change((bench, cutoffs) => carry_out(edit bench, cutoffs, badge, words))
+  state.change_as_board((bench, badges) => carry_out(edit bench, badges, badge, words))
 }
 
 // The badge is checked first in each request, since a connection can outlive its board.
-fn carry_out(edit bench: Bench, cutoffs: Cutoffs, badge: Badge, words: [Str]) -> Text {
+fn carry_out(edit bench: Bench, badges: Badges, badge: Badge, words: [Str]) -> Text {
   // Whatever a board sends, it speaks only for itself.
   claim bench.has_same_setup(old bench)
   claim spoke_only_for(badge.seat, old bench, bench)
-  claim (fails :denied) == not cutoffs.honors(old bench, badge)
+  claim (fails :denied) == not badges.is_good(old bench, badge)
   claim if fails { identical(bench, old bench) }
 
   // Each command is carried out for the board that the badge was given to.
-  claim if cutoffs.honors(old bench, badge) {
+  claim if badges.is_good(old bench, badge) {
     match words {
       ["NEXT"] => succeeds and was_given_best_test(badge.seat, old bench, bench, result)
       ["REPORT", number, "PASS" | "FAIL"] if number.parse_digits(10) is some(ticket) => {
@@ -51,7 +52,7 @@ fn carry_out(edit bench: Bench, cutoffs: Cutoffs, badge: Badge, words: [Str]) ->
     }
   }
 
-  if cutoffs.badge_for(bench, badge.key) != badge { fail Rejection.denied }
+  if badges.for_key(bench, badge.key) != badge { fail Rejection.denied }
   match words {
     ["NEXT"] => next_test(edit bench, badge.seat)
     ["REPORT", ticket, outcome] => {

@@ -10,13 +10,14 @@ import server/auth_throttle
 import server/listener
 import server/saved_state
 import ./arrivals { Arrivals, Counter }
+import ./badges { Badges }
 import ./bench { Bench }
 import ./board
-import ./cutoffs { Cutoffs }
 import ./owner
 import ./owner_tokens { OwnerTokens }
 import ./places { Places, Roster }
 import ./state { database }
+import ./swap_fence { SwapFence }
 import ./talk
 
 // An owner's command runs only on a connection whose token was accepted.
@@ -36,11 +37,13 @@ claim before Roster.admit(_, seat, _) inside talk.serve {
   any talk.sign_in(_, _, _, _) returned caller { caller is :board(badge) and badge.seat == seat }
 }
 
-// Only those commands call `change`, or the methods that edit the bench and the cutoffs.
-claim never uses saved_state.Database.change except [state.change]
-claim never uses state.change except [owner.respond, board.respond]
+// Only those commands change the state, or call the methods that edit its parts.
+claim never uses saved_state.Database.change except [state.change_as_owner, state.change_as_board]
+claim never uses state.change_as_owner except [owner.respond]
+claim never uses state.change_as_board except [board.respond]
 claim never uses owner.make_change except [owner.carry_out]
-claim never uses Cutoffs.note_change except [owner.carry_out]
+claim never uses SwapFence.advance_to except [owner.carry_out]
+claim never uses Badges.revoke_for_changed_keys except [owner.carry_out]
 claim never uses Bench.add except [owner.make_change]
 claim never uses Bench.replace except [owner.make_change]
 claim never uses Bench.remove except [owner.make_change]

@@ -1,25 +1,26 @@
 // The commands of the bench's owner. README.md lists them.
 import ./arrivals { Arrival }
+import ./badges { Badges }
 import ./bench { Bench, Board, Name }
 import ./board_keys
-import ./cutoffs { Cutoffs }
 import ./evidence { FaultLimit }
 import ./owner_tokens { OwnerTokens }
 import ./rejection { Rejection }
 import ./reports
 import ./requests
 import ./state
+import ./swap_fence { SwapFence }
 
 // Carries out a request from the connection with this number, and returns the reply.
 pub fn respond(arrival: Arrival, words: [Str], tokens: OwnerTokens) -> Text {
-  claim before carry_out(_, _, used_arrival, used_words, _) {
+  claim before carry_out(_, _, _, used_arrival, used_words, _) {
     used_arrival == arrival and used_words == words
   }
 
   claim before make_change(_, used_words, _) { used_words == words }
   claim before answer(_, used_words) { used_words == words }
   claim if succeeds and asks_for_change(words) {
-    state.change returned _ and make_change returned _ and result == "OK"
+    state.change_as_owner returned _ and make_change returned _ and result == "OK"
   }
 
   claim if succeeds and not asks_for_change(words) {
@@ -27,9 +28,9 @@ pub fn respond(arrival: Arrival, words: [Str], tokens: OwnerTokens) -> Text {
   }
 
   // No command is skipped or run twice, and none is refused once it has run.
-  claim state.change.calls.size == if asks_for_change(words) { 1 } else { 0 }
+  claim state.change_as_owner.calls.size == if asks_for_change(words) { 1 } else { 0 }
   claim if asks_question(words) { state.query called }
-  claim if state.change returned _ or state.query returned _ { succeeds }
+  claim if state.change_as_owner returned _ or state.query returned _ { succeeds }
 
   // Unless a question is malformed, it's only ever refused as busy.
   claim if fails and asks_question(words) { fails :busy or (fails :bad and answer failed :bad) }
@@ -39,7 +40,10 @@ pub fn respond(arrival: Arrival, words: [Str], tokens: OwnerTokens) -> Text {
       "ADD" | "REPLACE" | "REMOVE" | "LIMIT" | "RETEST" | "WIRE" | "CUT" | "SWAP" | "WIRING",
       ..,
     ] => {
-      state.change((bench, cutoffs) => carry_out(edit bench, edit cutoffs, arrival, words, tokens))
+      state.change_as_owner((bench, fence, badges) => {
+        carry_out(edit bench, edit fence, edit badges, arrival, words, tokens)
+      })
+
       "OK"
     }
     ["STATUS" | "EXPLAIN" | "SUGGEST" | "VERDICTS" | "WIRES" | "TOLERANCE", ..] =>
@@ -57,31 +61,32 @@ spec fn asks_question(words: [Str]) -> Bool {
   words is ["STATUS" | "EXPLAIN" | "SUGGEST" | "VERDICTS" | "WIRES" | "TOLERANCE", ..]
 }
 
-// A second SWAP undoes the first. So one that was held up mustn't run once the owner has moved to a
-// newer connection, where it may have been resent.
 fn carry_out(
   edit bench: Bench,
-  edit cutoffs: Cutoffs,
+  edit fence: SwapFence,
+  edit badges: Badges,
   arrival: Arrival,
   words: [Str],
   tokens: OwnerTokens,
 ) {
-  claim if words is ["SWAP", ..] and arrival < (old cutoffs).newest_changer {
+  claim if words is ["SWAP", ..] and arrival < (old fence).position {
     fails :stale and identical(bench, old bench)
   } else {
     make_change.calls.size == 1 and succeeds == (make_change returned _)
   }
 
   claim if succeeds {
-    cutoffs.has_noted(old cutoffs, arrival, (old bench).boards, bench.boards)
+    fence.position == max((old fence).position, arrival)
+      and badges.has_revoked(old badges, (old bench).boards, bench.boards)
   } else {
-    identical(bench, old bench) and identical(cutoffs, old cutoffs)
+    identical(bench, old bench) and identical(fence, old fence) and identical(badges, old badges)
   }
 
-  if words is ["SWAP", ..] and arrival < cutoffs.newest_changer { fail Rejection.stale }
+  if words is ["SWAP", ..] and fence.blocks(arrival) { fail Rejection.stale }
   boards_before = bench.boards
   make_change(edit bench, words, tokens)
-  cutoffs.note_change(arrival, boards_before, bench.boards)
+  fence.advance_to(arrival)
+  badges.revoke_for_changed_keys(boards_before, bench.boards)
 }
 
 fn make_change(edit bench: Bench, words: [Str], tokens: OwnerTokens) {

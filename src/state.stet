@@ -3,21 +3,25 @@ import cores
 import server/rules
 import server/saved_state
 import server/store
+import ./badges { Badge, Badges }
 import ./bench { Bench }
 import ./board_keys { KeyHash }
-import ./cutoffs { Badge, Cutoffs }
 import ./rejection { Rejection }
+import ./swap_fence { SwapFence }
 
 pub type State {
   bench: Bench = Bench.new(),
-  // The cutoffs have to change in step with the bench, but mustn't outlive the connections that
-  // they're about. Only a table can be left unsaved, so this one holds them as its only row.
-  unsaved: store.Table<Int, Cutoffs, store.Unsaved> = store.Table(),
+  // These have to change in step with the bench, but mustn't outlive the connections that they're
+  // about. Only a table can be left unsaved, so each is a table of one row.
+  fence_row: store.Table<Int, SwapFence, store.Unsaved> = store.Table(),
+  badges_row: store.Table<Int, Badges, store.Unsaved> = store.Table(),
 }
 
 const only_row = 0
 
-fn State.cutoffs(self) -> Cutoffs { @unsaved.get(only_row) else Cutoffs.new() }
+fn State.fence(self) -> SwapFence { @fence_row.get(only_row) else SwapFence.new() }
+
+fn State.badges(self) -> Badges { @badges_row.get(only_row) else Badges.new() }
 
 pub State is store.Tables
 
@@ -28,18 +32,30 @@ pub State is saved_state.Stored {
 
 pub const database = saved_state.Database<State>.new()
 
-// Runs `apply` on a draft of the bench and the cutoffs, and returns once the bench is on disk. If
-// it fails, its edits to both are discarded.
-pub fn change<T: Copy + Owned>(
-  apply: pure fn(edit Bench, edit Cutoffs) -> T fails Rejection uses nothing,
-) -> T {
+// Runs `apply` on a draft of the whole state, and returns once the bench is on disk. If it fails,
+// all its edits are discarded.
+pub fn change_as_owner(
+  apply: pure fn(edit Bench, edit SwapFence, edit Badges) fails Rejection uses nothing,
+) {
   claim if succeeds { saved_state.Database.change returned _ }
 
   database.change(rules.no_caller(), (state, _) => {
-    var cutoffs = state.cutoffs()
-    outcome = apply(edit state.bench, edit cutoffs)
-    state.unsaved.put(only_row, cutoffs)
-    outcome
+    var fence = state.fence(), badges = state.badges()
+    apply(edit state.bench, edit fence, edit badges)
+    state.fence_row.put(only_row, fence)
+    state.badges_row.put(only_row, badges)
+  })
+}
+
+// Does the same for a board, which can edit only the bench, and returns its reply.
+pub fn change_as_board(
+  apply: pure fn(edit Bench, Badges) -> Text fails Rejection uses nothing,
+) -> Text {
+  claim if succeeds { saved_state.Database.change returned _ }
+
+  database.change(rules.no_caller(), (state, _) => {
+    badges = state.badges()
+    apply(edit state.bench, badges)
   })
 }
 
@@ -51,5 +67,5 @@ pub fn query<T: Copy + Owned>(ask: pure fn(Bench) -> T fails Rejection uses noth
 
 pub fn badge_for(key: KeyHash) -> Badge? {
   saved = database.state()
-  saved.cutoffs().badge_for(saved.bench, key)
+  saved.badges().for_key(saved.bench, key)
 }

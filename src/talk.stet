@@ -5,9 +5,9 @@ import tasks
 import server/auth_throttle
 import server/listener
 import ./arrivals { Arrival, Arrivals }
+import ./badges { Badge }
 import ./board
 import ./board_keys
-import ./cutoffs { Badge }
 import ./owner
 import ./owner_tokens { OwnerTokens }
 import ./places
