@@ -41,18 +41,17 @@ claim before Roster.admit(_, seat, _) inside talk.serve {
 claim never uses saved_state.Database.change except [state.change_as_owner, state.change_as_board]
 claim never uses state.change_as_owner except [owner.respond]
 claim never uses state.change_as_board except [board.respond]
-claim never uses owner.make_change except [owner.carry_out]
 claim never uses SwapFence.advance_to except [owner.carry_out]
 claim never uses Badges.revoke_for_changed_keys except [owner.carry_out]
-claim never uses Bench.add except [owner.make_change]
-claim never uses Bench.replace except [owner.make_change]
-claim never uses Bench.remove except [owner.make_change]
-claim never uses Bench.set_fault_limit except [owner.make_change]
-claim never uses Bench.start_round except [owner.make_change]
-claim never uses Bench.wire except [owner.make_change]
-claim never uses Bench.cut except [owner.make_change]
-claim never uses Bench.swap except [owner.make_change]
-claim never uses Bench.set_wiring_mode except [owner.make_change]
+claim never uses Bench.add except [owner.carry_out]
+claim never uses Bench.replace except [owner.carry_out]
+claim never uses Bench.remove except [owner.carry_out]
+claim never uses Bench.set_fault_limit except [owner.carry_out]
+claim never uses Bench.start_round except [owner.carry_out]
+claim never uses Bench.wire except [owner.carry_out]
+claim never uses Bench.cut except [owner.carry_out]
+claim never uses Bench.swap except [owner.carry_out]
+claim never uses Bench.set_wiring_mode except [owner.carry_out]
 claim never uses Bench.assign except [board.carry_out]
 claim never uses Bench.record except [board.carry_out]
 

@@ -17,10 +17,9 @@ pub fn respond(arrival: Arrival, words: [Str], tokens: OwnerTokens) -> Text {
     used_arrival == arrival and used_words == words
   }
 
-  claim before make_change(_, used_words, _) { used_words == words }
   claim before answer(_, used_words) { used_words == words }
   claim if succeeds and asks_for_change(words) {
-    state.change_as_owner returned _ and make_change returned _ and result == "OK"
+    state.change_as_owner returned _ and carry_out returned _ and result == "OK"
   }
 
   claim if succeeds and not asks_for_change(words) {
@@ -61,6 +60,7 @@ spec fn asks_question(words: [Str]) -> Bool {
   words is ["STATUS" | "EXPLAIN" | "SUGGEST" | "VERDICTS" | "WIRES" | "TOLERANCE", ..]
 }
 
+// Any change that's accepted moves the fence, even one that leaves the bench as it was.
 fn carry_out(
   edit bench: Bench,
   edit fence: SwapFence,
@@ -69,29 +69,13 @@ fn carry_out(
   words: [Str],
   tokens: OwnerTokens,
 ) {
-  claim if words is ["SWAP", ..] and arrival < (old fence).position {
-    fails :stale and identical(bench, old bench)
-  } else {
-    make_change.calls.size == 1 and succeeds == (make_change returned _)
-  }
-
-  claim if succeeds {
-    fence.position == max((old fence).position, arrival)
-      and badges.has_revoked(old badges, (old bench).boards, bench.boards)
-  } else {
-    identical(bench, old bench) and identical(fence, old fence) and identical(badges, old badges)
-  }
-
-  if words is ["SWAP", ..] and fence.blocks(arrival) { fail Rejection.stale }
-  boards_before = bench.boards
-  make_change(edit bench, words, tokens)
-  fence.advance_to(arrival)
-  badges.revoke_for_changed_keys(boards_before, bench.boards)
-}
-
-fn make_change(edit bench: Bench, words: [Str], tokens: OwnerTokens) {
   spec was = old bench
-  claim if fails { identical(bench, was) }
+  claim if fails {
+    identical(bench, was) and identical(fence, old fence) and identical(badges, old badges)
+  }
+
+  claim if succeeds { fence.position == max((old fence).position, arrival) }
+  claim if succeeds { badges.has_revoked(old badges, was.boards, bench.boards) }
   claim match words {
     ["ADD", name, key] if parse_board(name, key, tokens) returns board =>
       succeeds == was.can_add(board) and (fails or bench.has_added(was, board))
@@ -114,6 +98,7 @@ fn make_change(edit bench: Bench, words: [Str], tokens: OwnerTokens) {
         if Name.of(word) is some(tester) and parse_names(words[2..]) returns subjects => {
       succeeds == was.can_wire(tester, subjects) and (fails or bench.has_cut(was, tester, subjects))
     }
+    ["SWAP", ..] if arrival < (old fence).position => fails :stale
     ["SWAP", first, second]
       if Name.of(first) is some(one)
         and Name.of(second) is some(other)
@@ -132,6 +117,7 @@ fn make_change(edit bench: Bench, words: [Str], tokens: OwnerTokens) {
     not tokens.has(key) and "REPLACE {name} {key}".size <= requests.max_size
   }
 
+  boards_before = bench.boards
   match words {
     ["ADD", name, key] => bench.add(parse_board(name, key, tokens))
     ["REPLACE", name, key] => bench.replace(parse_board(name, key, tokens))
@@ -140,11 +126,15 @@ fn make_change(edit bench: Bench, words: [Str], tokens: OwnerTokens) {
     ["RETEST"] => bench.start_round()
     ["WIRE", tester, ..] => bench.wire(parse_name(tester), parse_names(words[2..]))
     ["CUT", tester, ..] => bench.cut(parse_name(tester), parse_names(words[2..]))
+    ["SWAP", ..] if fence.blocks(arrival) => fail Rejection.stale
     ["SWAP", one, other] => bench.swap(parse_name(one), parse_name(other))
     ["WIRING", "ALL"] => bench.set_wiring_mode(:all)
     ["WIRING", "LISTED"] => bench.set_wiring_mode(:listed)
     else => fail Rejection.bad
   }
+
+  fence.advance_to(arrival)
+  badges.revoke_for_changed_keys(boards_before, bench.boards)
 }
 
 fn answer(bench: Bench, words: [Str]) -> Text {
