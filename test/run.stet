@@ -13,6 +13,9 @@ const board_count = 32
 const faulty: List<Int> = [3, 10, 17, 24, 31]
 const first_suggestion: Text = "OK {name_of(0)} {name_of(1)} 31931"
 
+// How far around the ring each of the other boards is.
+const every_step: List<Int> = List.filled_by(board_count - 1, at => at + 1)
+
 // Names and keys are as long as they may be.
 fn name_of(board: Int) -> Text { board.zero_pad(32) }
 
@@ -27,6 +30,8 @@ fn sign_in(port: net.Port, greeting: Str) -> Client {
   client.command(greeting)
   client
 }
+
+fn sign_in_owner(port: net.Port) -> Client { sign_in(port, "OWNER {owner_token}") }
 
 fn Client.read_line(edit self) -> Text { @connection.read_line(2_000).utf8_lossy() }
 
@@ -70,25 +75,12 @@ fn work(port: net.Port, board: Int) {
   }
 }
 
-fn try_a_full_bench(port: net.Port) {
-  var owner = sign_in(port, "OWNER {owner_token}")
-  owner.command("LIMIT 5")
-  for board in 0..board_count { owner.command("ADD {name_of(board)} {key_of(board)}") }
-
-  // There are never more explanations than now.
-  check(owner.listing("STATUS")[1], "explanations 242825")
-  check("{owner.listing("EXPLAIN 242800").size}", "25")
-  check(owner.ask("SUGGEST"), first_suggestion)
-
+// Has all the boards work at once, and checks that they find just the faulty ones.
+fn run_a_round(port: net.Port, edit owner: Client) {
   _ = tasks.map_index(board_count, board => work(port, board))
   status = owner.listing("STATUS")
   check(status[3], "condemned {faulty.map(name_of).join(" ")}")
   check(status[4], "uncertain")
-  check(owner.ask("SUGGEST"), "NONE")
-
-  owner.command("REPLACE {name_of(31)} {key_of(31)}")
-  check(owner.listing("STATUS")[4], "uncertain {name_of(31)}")
-  if owner.listing("VERDICTS").any(line => line.contains(name_of(31))) { panic("a verdict stayed") }
 }
 
 // Lists or cuts the wires from each board to those that are this many places further around.
@@ -108,16 +100,46 @@ fn Client.check_tolerance(edit self, expected: Int) {
   if Clock.monotonic() - started >= 2s { panic("TOLERANCE took two seconds or more") }
 }
 
+fn add_every_board(port: net.Port) {
+  var owner = sign_in_owner(port)
+  for board in 0..board_count { owner.command("ADD {name_of(board)} {key_of(board)}") }
+}
+
+// Each trial starts with this, so none relies on what another left. It keeps only the boards and
+// their keys, which no trial changes. Returns a connection of the owner's.
+fn reset_bench(port: net.Port) -> Client {
+  var owner = sign_in_owner(port)
+  for request in ["RETEST", "LIMIT 5", "WIRING ALL"] { owner.command(request) }
+  owner.edit_ring("CUT", every_step)
+  owner
+}
+
+// ## The trials
+
+fn try_a_full_bench(port: net.Port) {
+  var owner = reset_bench(port)
+
+  // There are never more explanations than now.
+  check(owner.listing("STATUS")[1], "explanations 242825")
+  check("{owner.listing("EXPLAIN 242800").size}", "25")
+  check(owner.ask("SUGGEST"), first_suggestion)
+
+  run_a_round(port, edit owner)
+  check(owner.ask("SUGGEST"), "NONE")
+
+  owner.command("REPLACE {name_of(31)} {key_of(31)}")
+  check(owner.listing("STATUS")[4], "uncertain {name_of(31)}")
+  if owner.listing("VERDICTS").any(line => line.contains(name_of(31))) { panic("a verdict stayed") }
+}
+
 fn try_a_full_bench_with_wires(port: net.Port) {
-  var owner = sign_in(port, "OWNER {owner_token}")
-  owner.command("RETEST")
+  var owner = reset_bench(port)
   owner.command("WIRING LISTED")
   check(owner.ask("SUGGEST WIRE"), first_suggestion)
   owner.check_tolerance(0)
 
-  steps = List.filled_by(board_count - 1, at => at + 1)
-  owner.edit_ring("WIRE", steps)
-  check(owner.listing("WIRES")[1], "{name_of(0)} tests {steps.map(name_of).join(" ")}")
+  owner.edit_ring("WIRE", every_step)
+  check(owner.listing("WIRES")[1], "{name_of(0)} tests {every_step.map(name_of).join(" ")}")
   owner.check_tolerance(5)
 
   // With every wire listed, a swap has the most to do, and changes nothing.
@@ -127,44 +149,36 @@ fn try_a_full_bench_with_wires(port: net.Port) {
   check(owner.listing("WIRES").join("/"), every_wire)
 
   // This leaves each board testing the next five.
-  owner.edit_ring("CUT", steps[5..])
+  owner.edit_ring("CUT", every_step[5..])
   owner.check_tolerance(5)
-  _ = tasks.map_index(board_count, board => work(port, board))
-  status = owner.listing("STATUS")
-  check(status[3], "condemned {faulty.map(name_of).join(" ")}")
-  check(status[4], "uncertain")
+  run_a_round(port, edit owner)
 
   owner.edit_ring("CUT", [5])
   owner.check_tolerance(4)
   owner.command(trade)
   check(owner.listing("WIRES")[1], "{name_of(0)} tests {[1, 2, 3, 31].map(name_of).join(" ")}")
   owner.check_tolerance(4)
-  owner.command("WIRING ALL")
 }
 
 // Work takes no time in a scene, so only here can a swap be held up behind a question.
 fn try_a_swap_behind_a_question(port: net.Port) {
-  var owner = sign_in(port, "OWNER {owner_token}")
-  owner.command("RETEST")
+  var owner = reset_bench(port)
   owner.command("WIRING LISTED")
-  owner.edit_ring("CUT", List.filled_by(board_count - 1, at => at + 1))
   owner.edit_ring("WIRE", [1])
 
   trade = "SWAP {name_of(0)} {name_of(1)}"
   send_and_hang_up(port, "SUGGEST WIRE\n{trade}\n")
-  var checker = sign_in(port, "OWNER {owner_token}")
+  var checker = sign_in_owner(port)
   checker.command("LIMIT 5")
   if checker.listing("WIRES")[1] == "{name_of(0)} tests {name_of(1)}" { checker.command(trade) }
   for _ in 0..20 {
     check(checker.listing("WIRES")[1], "{name_of(0)} tests {name_of(2)}")
     _ = tasks.sleep(50ms)
   }
-
-  owner.command("WIRING ALL")
 }
 
 fn send_and_hang_up(port: net.Port, requests: Str) {
-  var owner = sign_in(port, "OWNER {owner_token}")
+  var owner = sign_in_owner(port)
   owner.connection.send(requests)
   owner.connection.flush()
   _ = tasks.sleep(20ms)
@@ -173,10 +187,11 @@ fn send_and_hang_up(port: net.Port, requests: Str) {
 // A connection that the server has ended keeps its slot for a while if its client goes on sending,
 // which a scene's clients never do.
 fn try_a_board_that_ignores_goodbyes(port: net.Port, key: Str) {
+  _ = reset_bench(port)
   tasks.cancel_when(
     () => {
       _ = tasks.sleep(4s)
-      _ = sign_in(port, "OWNER {owner_token}")
+      _ = sign_in_owner(port)
     },
     () => _ = tasks.map_index(300, _ => ask_without_listening(port, key)),
   )
@@ -191,11 +206,10 @@ fn ask_without_listening(port: net.Port, key: Str) {
 // Work takes no time in a scene, so only here can a shutdown cut a question short. With no
 // verdicts, these questions need far longer than a shutdown allows.
 fn try_a_shutdown_during_questions(port: net.Port, take server: exec.Child) {
-  var owner = sign_in(port, "OWNER {owner_token}")
-  owner.command("RETEST")
+  var owner = reset_bench(port)
   check(owner.listing("STATUS")[1], "explanations 242825")
 
-  var askers = tasks.map_index(4, _ => sign_in(port, "OWNER {owner_token}"))
+  var askers = tasks.map_index(4, _ => sign_in_owner(port))
   for edit asker in askers {
     asker.connection.send("SUGGEST\n".repeat(500))
     asker.connection.flush()
@@ -226,6 +240,7 @@ fn main() {
   :started(server) = exec.start(command, start) else panic("the server didn't start")
   if Exec.stream(server, :output)?.next() is none { panic("the server didn't start") }
 
+  add_every_board(port)
   try_a_full_bench(port)
   try_a_full_bench_with_wires(port)
   try_a_swap_behind_a_question(port)
