@@ -42,8 +42,10 @@ pub fn change_as_owner(
   database.change(rules.no_caller(), (state, _) => {
     var fence = state.fence(), badges = state.badges()
     apply(edit state.bench, edit fence, edit badges)
-    state.fence_row.put(only_row, fence)
-    state.badges_row.put(only_row, badges)
+
+    // Most changes leave both alone, and it's quicker to compare a row than to write it.
+    if fence != state.fence() { state.fence_row.put(only_row, fence) }
+    if badges != state.badges() { state.badges_row.put(only_row, badges) }
   })
 }
 
