@@ -13,9 +13,6 @@ const board_count = 32
 const faulty: List<Int> = [3, 10, 17, 24, 31]
 const first_suggestion: Text = "OK {name_of(0)} {name_of(1)} 31931"
 
-// How far around the ring each of the other boards is.
-const every_step: List<Int> = List.filled_by(board_count - 1, at => at + 1)
-
 // Names and keys are as long as they may be.
 fn name_of(board: Int) -> Text { board.zero_pad(32) }
 
@@ -83,14 +80,16 @@ fn run_a_round(port: net.Port, edit owner: Client) {
   check(status[4], "uncertain")
 }
 
+fn Client.edit_wires(edit self, command: Str, tester: Str, subjects: [Str]) {
+  // Six of these names fill a request.
+  for six in subjects.chunks(6) { @command("{command} {tester} {six.join(" ")}") }
+}
+
 // Lists or cuts the wires from each board to those that are this many places further around.
 fn Client.edit_ring(edit self, command: Str, steps: [Int]) {
   for board in 0..board_count {
-    // Six of these names fill a request.
-    for some_steps in steps.chunks(6) {
-      subjects = some_steps.map(step => name_of((board + step) % board_count))
-      @command("{command} {name_of(board)} {subjects.join(" ")}")
-    }
+    subjects = steps.map(step => name_of((board + step) % board_count))
+    @edit_wires(command, name_of(board), subjects.map(name => name[..]))
   }
 }
 
@@ -110,7 +109,11 @@ fn add_every_board(port: net.Port) {
 fn reset_bench(port: net.Port) -> Client {
   var owner = sign_in_owner(port)
   for request in ["RETEST", "LIMIT 5", "WIRING ALL"] { owner.command(request) }
-  owner.edit_ring("CUT", every_step)
+  for line in owner.listing("WIRES")[1..] {
+    words = line.words().list()
+    owner.edit_wires("CUT", words[0], words[2..])
+  }
+
   owner
 }
 
@@ -138,8 +141,9 @@ fn try_a_full_bench_with_wires(port: net.Port) {
   check(owner.ask("SUGGEST WIRE"), first_suggestion)
   owner.check_tolerance(0)
 
-  owner.edit_ring("WIRE", every_step)
-  check(owner.listing("WIRES")[1], "{name_of(0)} tests {every_step.map(name_of).join(" ")}")
+  steps = List.filled_by(board_count - 1, at => at + 1)
+  owner.edit_ring("WIRE", steps)
+  check(owner.listing("WIRES")[1], "{name_of(0)} tests {steps.map(name_of).join(" ")}")
   owner.check_tolerance(5)
 
   // With every wire listed, a swap has the most to do, and changes nothing.
@@ -149,7 +153,7 @@ fn try_a_full_bench_with_wires(port: net.Port) {
   check(owner.listing("WIRES").join("/"), every_wire)
 
   // This leaves each board testing the next five.
-  owner.edit_ring("CUT", every_step[5..])
+  owner.edit_ring("CUT", steps[5..])
   owner.check_tolerance(5)
   run_a_round(port, edit owner)
 
