@@ -1,56 +1,216 @@
 # Workbench Fault Jury
 
-A TCP server that collects small boards' verdicts on one another and works out which are faulty,
-knowing that a broken board may say anything.
+This is a TCP server for a bench of homemade boards, some of which give wrong answers. The boards
+ask it which neighbor to test, and report a pass or a failure. From those *verdicts* it works out
+which boards are faulty, knowing that a broken board may say anything.
 
-Boards ask it which neighbor to test, and report a pass or a failure. An *explanation* is a set of
-boards, no larger than the fault limit, such that every board outside it has told the truth. A board
-is *condemned* if it's in every explanation, *cleared* if it's in none, and otherwise *uncertain*.
-If every board can test every other, it takes more than twice as many boards as the limit to be sure
-of settling them all, so a dozen can cope with five faults. With fewer wires that may not be enough,
-so [tell the server your wiring](#wiring) and ask it.
+You, the *owner*, set the *fault limit*, which is the most boards that may be broken. An
+*explanation* is a set of boards, no larger than that limit, such that every board outside it has
+told the truth. A board is *condemned* if it's in every explanation, *cleared* if it's in none, and
+otherwise *uncertain*. If every board can test every other, it takes more than twice as many boards
+as the limit to be sure of settling them all, so a dozen can cope with five faults. If they can't,
+[tell the server your wiring](#wiring) before you add them.
 
-## Running it
-Build it with `stet build`, make up a token for yourself (one word, of 16 to 250 bytes), and start
-it:
+## A whole round
+The examples on this page run in order, in one bash session at the top of the project. First build
+the server, make up a token to sign in with, and start it on an empty data folder:
 
-    export TOKEN=$(openssl rand -hex 16)
-    OWNER_TOKENS=me:$TOKEN tmp/main --listen 127.0.0.1:7070 --data data &
+```bash
+stet build
+TOKEN=$(openssl rand -hex 16)
+OWNER_TOKENS=me:$TOKEN tmp/main --listen 127.0.0.1:7070 --data "$(mktemp -d)" &
+sleep 1  # It prints "listening" when it's ready.
+```
 
-For several tokens, put commas between the pairs. If a name or a token has a colon, a comma or a
-double quote, write the setting as JSON: `{"token":"name"}`. If any token isn't one word of that
-size, the server says so and exits with code 2, before it listens or touches its data.
+These helpers let bash play the owner and the boards. `connect` opens a new connection and signs in.
+`say` sends a request on it, and waits for the whole reply. Both fail on `ERR` or no reply.
 
-For real boards, listen on the bench network's address. Nothing is encrypted, so use a network that
-you trust. Once it prints `listening`, this plays three boards from bash:
+```bash
+connect() { exec 3<>/dev/tcp/127.0.0.1/7070 && say "$@"; }
+hear() { read -r -t 10 line <&3 && echo "$line" && [[ $line != ERR* ]]; }
+say() {
+  (echo "$*" >&3) && hear || return
+  [[ $line =~ ^OK\ ([0-9]+)$ ]] || return 0
+  for ((n = BASH_REMATCH[1]; n > 0; n--)); do hear || return; done
+}
+```
 
-    say() { (exec 3<>/dev/tcp/127.0.0.1/7070; printf '%s\n' "$@" >&3; timeout 1 cat <&3); }
-    say "OWNER $TOKEN" "LIMIT 1" "ADD ada ada-key-0123456789" "ADD bo bo-key-0123456789" \
-      "ADD cy cy-key-0123456789"
-    say "BOARD ada-key-0123456789" NEXT "REPORT 1 FAIL"   # NEXT gets TEST 1 bo
-    say "BOARD cy-key-0123456789" NEXT "REPORT 2 PASS"    # NEXT gets TEST 2 ada
-    say "OWNER $TOKEN" STATUS
+**Add the boards.** Each has a name, and a secret key to sign in with. One of these three may be
+broken.
 
-The status is then:
+```bash
+connect OWNER $TOKEN
+say LIMIT 1
+for name in ada bo cy; do say ADD $name $name-key-0123456789; done
+```
 
-    OK 5
-    limit 1
-    explanations 1
-    cleared ada cy
-    condemned bo
-    uncertain
+**Let them test.** A board asks for a test, and gets a *ticket* number and a neighbor's name. It runs
+the test, and reports on that ticket. A real board keeps doing so, and pauses when it gets `WAIT`.
+
+```bash
+connect BOARD ada-key-0123456789
+say NEXT  # TEST 1 bo
+say REPORT 1 FAIL
+connect BOARD cy-key-0123456789
+say NEXT  # TEST 2 ada
+say REPORT 2 PASS
+```
+
+**Read the status.**
+
+```bash
+connect OWNER $TOKEN
+say STATUS
+```
+
+Either ada or bo is broken, so cy is healthy, and cy has vouched for ada:
+
+```text
+OK 5
+limit 1
+explanations 1
+cleared ada cy
+condemned bo
+uncertain
+```
+
+**Replace the condemned board.** That discards every verdict by or about it, so the testing goes on.
+Here two more tests clear the whole bench.
+
+```bash
+say REPLACE bo new-bo-key-0123456789
+connect BOARD ada-key-0123456789
+say NEXT  # TEST 3 bo
+say REPORT 3 PASS
+connect BOARD new-bo-key-0123456789
+say NEXT  # TEST 4 cy
+say REPORT 4 PASS
+connect OWNER $TOKEN
+say STATUS  # cleared ada bo cy
+```
+
+Send `ADD` or `REPLACE` **after** the new board is wired in and running. Otherwise its neighbors may
+test the old board or an empty socket, and hold that against the new one.
+
+### When to start a new round
+The server takes each board to be healthy or faulty for a whole round, or until it's replaced. So
+**a diagnosis holds only if no board broke or was fixed between its tests.** The server can't always
+notice when one did: a board that breaks after passing may stay cleared, and a healthy one may be
+condemned instead. No test is repeated unless you ask.
+
+Send `RETEST` whenever a board may have broken or been fixed since the round began, as when a
+cleared board misbehaves, and before you rely on an old diagnosis. The boards then test afresh under
+new ticket numbers, and a report on an earlier ticket gets `ERR stale`. If you know which board
+changed, `REPLACE` is enough.
+
+### When no explanation fits
+`STATUS`, `EXPLAIN`, `SUGGEST` and `SUGGEST WIRE` then reply `UNEXPLAINED` and the limit.
+- If more boards are broken than the limit, raise it.
+- If one broke midway, send `RETEST`.
+- If boards have failed others that they can't reach, put the wiring right, and then send `RETEST`.
+
+## Running it for real boards
+- Give `--listen` the bench network's address. Nothing is encrypted, so use a network that you trust.
+- Give `--data` a folder to keep the bench in, or leave it out to use `data`. A change is saved there
+  before it gets `OK`.
+- Set `OWNER_TOKENS` to `name:token`, with commas between several pairs. Each token has to be one
+  word, of 16 to 250 bytes. If a name or a token has a colon, a comma or a double quote, write the
+  setting as JSON: `{"token":"name"}`.
+
+Stop the server with Ctrl-C or `kill`. When you've finished with the examples, `kill $!` stops theirs.
+
+| Exit code | What it means |
+|-|-|
+| 0 | The server stopped cleanly. |
+| 2 | A setting is wrong. If it's a token, the server says so before it listens or touches its data. |
+| 3 | Another server is using the data folder. |
+| 4 | The data is damaged. |
+| 1 | Something else failed, as when the port is in use. |
+| 101, 102, 143 | These are Stet's own, for a panic, a lack of memory, and a shutdown that interrupted a write. |
+
+## Wiring
+If a board can't reach every other, list the wires between them. Under `WIRING LISTED`, a test is
+*possible* only along a listed wire. Under `WIRING ALL`, which is how a bench starts, every test is.
+
+Send `WIRING LISTED` **before** you add the boards. Otherwise they may be sent to test boards that
+are out of reach, and fail them. If it's too late for that, list the wires, and send `WIRING LISTED`
+and then `RETEST`.
+
+This example needs a new bench, so stop the first server, and start one on another empty folder:
+
+```bash
+kill $! && wait $!
+OWNER_TOKENS=me:$TOKEN tmp/main --listen 127.0.0.1:7070 --data "$(mktemp -d)" &
+sleep 1
+```
+
+Now set up a ring of five, in which each board tests both its neighbors. Then ask for its
+*tolerance*, which is how many faults that wiring is sure to pin down.
+
+```bash
+connect OWNER $TOKEN
+say WIRING LISTED
+say LIMIT 2
+for name in ada bo cy di ed; do say ADD $name $name-key-0123456789; done
+say WIRE ada ed bo
+say WIRE bo ada cy
+say WIRE cy bo di
+say WIRE di cy ed
+say WIRE ed di ada
+say TOLERANCE  # TOLERATES 2
+```
+
+**If the tolerance is below the limit,** the diagnosis is as trustworthy as ever, but boards may
+stay uncertain after every test has run. A ring like this one tolerates two faults even with a dozen
+boards, and the limit starts at 3. You have three choices:
+- Add wires until `TOLERANCE` reaches the limit. For a limit of n, each board needs at least n
+  testers, and there must be more than 2n boards. That isn't always enough, but it is in a ring
+  where each tests the next n.
+- Lower the limit, but only if you're sure that no more boards than that are broken.
+- Test anyway. If boards stay uncertain, `SUGGEST WIRE` says where to put a jumper next.
+
+You can move jumpers in the middle of a round. Send `CUT` before you pull one, and `WIRE` after it's
+connected. When `CUT` or `WIRING LISTED` makes a test impossible, its ticket is discarded for good,
+so even a repeated report gets `ERR stale`. Its verdicts stay and still count. If it becomes
+possible again and has no verdict, it can be handed out under a new ticket. `REPLACE` keeps a
+board's wires, and a board that's added has none.
+
+### Trading sockets
+A *socket* is where a board plugs in on your real bench. If the wires are fixed to the sockets, a
+quick way to give a board new neighbors is to have it trade sockets with another:
+1. **Pause the testing while the boards are being moved.** Let the boards report the tests that they
+   have in hand, and keep them from starting more. The server has no command for that, and can't
+   tell a `FAIL` of an empty socket from a real one.
+2. Move the two boards. Sign in on a new connection, and ask for `WIRES`. **Wait for the reply,** and
+   keep it. Then send `SWAP` on that same connection.
+3. Once it gets `OK`, let the testing go on. If it gets no reply or `ERR down`,
+   [check before you resend it](#if-a-swap-gets-no-reply).
+
+This is step 2, for ada and bo on the ring:
+
+```bash
+connect OWNER $TOKEN && before=$(say WIRES) && say SWAP ada bo
+say WIRES  # ada tests bo cy
+```
+
+The round carries on where it was. Names, keys and verdicts go with the boards, the limit stays, and
+nobody has to sign in again. `SWAP` edits the list under `WIRING ALL` too. A board with a test in
+hand reports it as usual, unless the swap has made that test impossible. Then its ticket is
+discarded for good, as after a `CUT`, and the report gets `ERR stale`.
 
 ## The protocol
 A request is one line of words, of up to 256 bytes. A connection's first line is `BOARD key` or
-`OWNER token`, which gets `OK`. A listing is `OK n` followed by n lines. A board may have four
-connections at once. A fifth closes its oldest, so it can always come back after a restart. There's
-no limit for each address, so a flood of hundreds of new connections a second can keep newcomers
-out.
+`OWNER token`, which gets `OK`. A listing is `OK n` followed by n lines.
+
+Each board on the bench has one of the server's 32 *seats*. A seat is only a number inside the
+server, and a board keeps it even when it moves to another socket. Each seat has four *places*, and
+each of the board's connections takes one. A fifth connection closes the oldest, so a board can
+always come back after a restart.
 
 | A board sends | The reply |
 |-|-|
-| `NEXT` | `TEST ticket name`, the best test for this board to run. Or `WAIT`, if it has no useful one now, and should ask again later |
-| `REPORT ticket PASS`, `REPORT ticket FAIL` | `OK`. It's safe to send the same report again |
+| `NEXT` | `TEST ticket name` is the best test for this board to run. `WAIT` means that it has no useful one now, and should ask again later |
+| `REPORT ticket PASS`, `REPORT ticket FAIL` | `OK` means that the verdict is saved. It's safe to send the same report again |
 
 | The owner sends | What it does |
 |-|-|
@@ -65,95 +225,34 @@ out.
 | `VERDICTS` | Lists the verdicts, the oldest first, as in `ada failed bo` |
 | `WIRE tester subject ...` | Lists a one-way wire from the tester to each subject. If they don't fit in one request, send several |
 | `CUT tester subject ...` | Takes those wires off the list |
-| `SWAP name name` | Says that two boards have [traded sockets](#trading-sockets). Each takes the other's place in every listed wire, so a wire between them turns round |
-| `WIRING LISTED`, `WIRING ALL` | Makes a test *possible* only along a listed wire, or makes every test possible. Either way, the list is kept and can be edited. It starts as `ALL`, with no wires |
+| `SWAP name name` | Says that two boards have [traded sockets](#trading-sockets). Their names are exchanged in every listed wire, so a wire between them turns round |
+| `WIRING LISTED`, `WIRING ALL` | Makes a test possible only along a listed wire, or makes every test possible. Either way, the list is kept and can be edited. It starts as `ALL`, with no wires |
 | `WIRES` | Lists `wiring all` or `wiring listed`, and then each board's wires in order of name, as in `ada tests bo cy` |
 | `SUGGEST WIRE` | Replies as `SUGGEST` does, with the best of the tests that aren't possible |
 | `TOLERANCE` | Replies `TOLERATES n`, the largest limit from 0 to 5 at which running every possible test is sure to leave one explanation. It doesn't depend on the verdicts or today's limit |
 
-Send `ADD` or `REPLACE` **after** the new board is wired in and running. Otherwise its neighbors may
-test the old board or an empty socket, and hold that against the new one.
-
-Once a board is removed or its key changes, each connection that it had signed in gets `ERR denied`
-at its next request, even if that key is by then back on the bench. The board just signs in again.
-A `REPLACE` that keeps the key keeps the connections.
-
-A board that's already saved with a longer key, or with one that's now an owner's token, goes on
-working, but needs a new key at its next `REPLACE`. A board that has a token can change the bench,
-so restart the server with a different token.
-
-**A diagnosis holds only if no board broke or was fixed between its tests.** The server can't always
-notice when one did: a board that breaks after passing may stay cleared, and a healthy one may be
-condemned in its place. No test is repeated unless you ask. So send `RETEST` whenever a board may
-have broken or been fixed since the round began, as when a cleared board misbehaves, and before you
-rely on an old diagnosis. The boards then test afresh under new ticket numbers, and a report on an
-earlier ticket gets `ERR stale`. If you know which board changed, `REPLACE` is enough.
-
-When no explanation fits, `STATUS`, `EXPLAIN`, `SUGGEST` and `SUGGEST WIRE` reply
-`UNEXPLAINED limit`. Either more boards are broken than the limit, so raise it, or one broke midway,
-so send `RETEST`. Or boards have failed others that they can't reach, so put the wiring right, and
-then send `RETEST`.
-
 Tests that narrow things down come first. After them (when `SUGGEST`'s n is 0), the boards go on to
 check one another, which is how a fault beyond the limit comes to light.
 
-A rejected request gets `ERR` and a word, and changes nothing:
-- `bad` (a wrong argument), `exists`, `missing`, `taken` (another board's key), `full` and `stale`
-  leave the connection open. To a `REPORT`, `stale` means that the ticket isn't one of this board's,
-  so send `NEXT`. To a `SWAP`, it means that the connection is [too old](#if-a-swap-gets-no-reply).
-- `denied` (a wrong key or token), `unknown` (not a command), `long` and `busy` close it.
+A rejected request gets `ERR` and one of these words, and changes nothing.
 
-`ERR down` means that the disk failed, and closes the connection too. After that or no reply, the
-request may or may not have taken effect.
+| The word | What it means | The connection |
+|-|-|-|
+| `bad` | An argument is wrong, as when a board is wired to itself or swapped with itself | stays open |
+| `exists` | A board already has that name | stays open |
+| `missing` | No board has that name | stays open |
+| `taken` | Another board has that key | stays open |
+| `full` | No seat is free | stays open |
+| `stale` | A `REPORT`'s ticket isn't one of this board's, so send `NEXT`. Or a `SWAP`'s connection is [too old](#if-a-swap-gets-no-reply) | stays open |
+| `denied` | The key or the token is wrong, or the board has to [sign in again](#leftover-connections-floods-and-shutdowns) | is closed |
+| `unknown` | The line isn't one of this caller's commands | is closed |
+| `long` | The line is too long | is closed |
+| `busy` | The server can't serve this caller now | is closed |
 
-At a shutdown, or a board's fifth connection, a request that's under way has a few seconds to
-finish. After that its connection is closed: a change gets no reply, and a question gets `ERR busy`.
+`ERR down` means that the disk failed, and closes the connection too. **After `ERR down` or no
+reply, the request may or may not have taken effect.**
 
-## Wiring
-If a board can't reach every other, send `WIRING LISTED` **before** you add the boards. Otherwise
-they may be sent to test boards that are out of reach, and fail them. If it's too late for that,
-list the wires, and send `WIRING LISTED` and then `RETEST`.
-
-On a new bench, this sets up a ring of five, in which each board tests both its neighbors:
-
-    say "OWNER $TOKEN" "WIRING LISTED" "LIMIT 2"
-    for name in ada bo cy di ed; do say "OWNER $TOKEN" "ADD $name $name-key-0123456789"; done
-    say "OWNER $TOKEN" "WIRE ada ed bo" "WIRE bo ada cy" "WIRE cy bo di" "WIRE di cy ed" \
-      "WIRE ed di ada" TOLERANCE                          # TOLERANCE gets TOLERATES 2
-
-**If the tolerance is below the limit,** the diagnosis is as trustworthy as ever, but boards may
-stay uncertain after every test has run. A ring like this one tolerates two faults even with a dozen
-boards, and the limit starts at 3. You can:
-- Add wires until `TOLERANCE` reaches the limit. For a limit of n, each board needs at least n
-  testers, and there must be more than 2n boards. That isn't always enough, but it is in a ring
-  where each tests the next n.
-- Lower the limit, but only if you're sure that no more boards than that are broken.
-- Test anyway. If boards stay uncertain, `SUGGEST WIRE` says where to put a jumper next.
-
-You can move jumpers in the middle of a round. Send `CUT` before you pull one, and `WIRE` after it's
-in place. When `CUT` or `WIRING LISTED` makes a test impossible, its ticket is discarded for good,
-so even a repeated report gets `ERR stale`. Its verdicts stay and still count. If it becomes
-possible again and has no verdict, it can be handed out under a new ticket. `REPLACE` keeps a
-board's wires, and a board that's added has none.
-
-A bench that was saved before there was wiring opens as `ALL`, with no wires. The older server
-refuses data that has wiring, so [copy the folder](#copying-and-restoring-the-data) first if you may
-want to go back.
-
-### Trading sockets
-If the wires are fixed to the sockets, a quick way to give a board new neighbors is to have it trade
-sockets with another:
-1. **Pause the testing while the boards are being moved.** Let the boards report the tests that they
-   have in hand, and keep them from starting more. The server has no command for that, and can't
-   tell a `FAIL` of an empty socket from a real one.
-2. Move the two boards. Sign in on a new connection, and ask for `WIRES`. **Wait for the reply,** and
-   keep it. Then send `SWAP ada bo` on that same connection.
-3. Once it gets `OK`, let the testing go on.
-
-The round carries on where it was. Names, keys and verdicts go with the boards, the limit stays, and
-nobody has to sign in again. `SWAP` edits the list under `WIRING ALL` too. A board with a test in
-hand reports it as usual, unless the swap has made that test impossible. Then its ticket is
-discarded for good, as after a `CUT`, and the report gets `ERR stale`.
+## Rare cases
 
 ### If a SWAP gets no reply
 A second `SWAP` trades the wires back. So after no reply or `ERR down`, **check before you resend
@@ -164,6 +263,12 @@ it:**
 3. Ask for `WIRES`. Only if they're as they were before the swap, resend it on this connection.
 
 If one of these steps gets no reply, `ERR busy`, `ERR down` or `ERR stale`, start again from step 1.
+For the swap above, where the limit is 2, run this until it prints `swapped`:
+
+```bash
+connect OWNER $TOKEN && say LIMIT 2 && now=$(say WIRES) &&
+  if [[ $now == "$before" ]]; then say SWAP ada bo; fi && echo swapped
+```
 
 This works because once any change of yours has got `OK`, even one that altered nothing, a `SWAP`
 gets `ERR stale` on every connection that was opened before that change's, under any token. Such a
@@ -171,16 +276,16 @@ gets `ERR stale` on every connection that was opened before that change's, under
 To swap after that, use a new connection.
 
 The check has limits:
-- The `SWAP` must have been sent after its connection's sign-in got `OK`. Otherwise the network may
-  hold up the whole connection, which the server would then take for the newer one. `say` doesn't
-  wait for that `OK`, so don't use it for a `SWAP`.
+- The `SWAP` must have been sent after its connection's sign-in got `OK`, which `connect` waits for.
+  Otherwise the network may hold up the whole connection, and the server would then take it for the
+  newer one.
 - `WIRES` can tell you only if nothing else changes the wires meanwhile. So settle one change before
   you send the next.
 - **Other changes that got no reply can still run late,** even after a later one has got `OK`. A
   late `CUT` can take away a wire that you've since listed, and a late `LIMIT`, even the one in
   step 2, can bring back an old limit.
 
-## Copying and restoring the data
+### Copying and restoring the data
 **Stop the server before you copy, move or restore its data folder,** and wait for it to exit.
 
 The server can't know that it's running on a copy, so it hands out again the ticket numbers that
@@ -197,6 +302,26 @@ real bench has changed since, send those changes again, and then `RETEST`.
 **A data file that's cut short after a crash can open as an older bench,** with only a line in the
 log to say so. Changes that were confirmed are then gone, and ticket numbers are used again. So if
 the folder may have been damaged, or only partly copied, treat it as a restored copy.
+
+### Leftover connections, floods and shutdowns
+Once a board is removed or its key changes, each connection that it had signed in gets `ERR denied`
+at its next request, even if that key is by then back on the bench. The board just signs in again.
+A `REPLACE` that keeps the key keeps the connections.
+
+There's no limit for each address, so a flood of hundreds of new connections a second can keep
+newcomers out.
+
+At a shutdown, or a board's fifth connection, a request that's under way has a few seconds to
+finish. After that its connection is closed: a change gets no reply, and a question gets `ERR busy`.
+
+### Old data
+A board that's already saved with a key of over 200 bytes, or with one that's now an owner's token,
+goes on working, but needs a new key at its next `REPLACE`. A board that has a token can change the
+bench, so restart the server with a different token.
+
+A bench that was saved before there was wiring opens as `ALL`, with no wires. The older server
+refuses data that has wiring, so [copy the folder](#copying-and-restoring-the-data) first if you may
+want to go back.
 
 ## What's proved
 These hold for any bench and any verdicts.

@@ -1,7 +1,7 @@
 // OWNER_TOKENS=NAME:TOKEN jury --listen HOST:PORT [--data DIR]
 //
 // Collects boards' verdicts on one another, and works out which are faulty. README.md describes the
-// protocol.
+// protocol and the exit codes.
 import cli
 import net
 import system
@@ -72,8 +72,6 @@ fn run_listener(address: net.Address, tokens: OwnerTokens) {
   if not has_listened { tasks.quit(1) }
 }
 
-// The exit code is 2 for a bad setting, 3 if the data is in use, 4 if it's damaged, and 1 for any
-// other failure.
 fn main() {
   system.private_file_modes()  // so that this machine's other users can't read what it saves
   options = cli.read<Options>("jury")
