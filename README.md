@@ -325,114 +325,80 @@ want to go back.
 
 ## What's proved
 These hold for any bench and any verdicts.
+- **The diagnosis is exact.** A board is condemned exactly when it's faulty in every explanation, and
+  cleared exactly when it's healthy in all. The reply is `UNEXPLAINED` exactly when none fits.
+- **Nobody is misjudged.** If no more boards are broken than the limit, and the healthy ones told the
+  truth, `STATUS` gives a diagnosis that condemns no healthy board and clears no broken one.
+- **The listings are right.** `STATUS`, `EXPLAIN`, `VERDICTS` and `WIRES` have just the counts and
+  the names that they should.
+- **The next test is a best one.** `NEXT`, `SUGGEST` and `SUGGEST WIRE` name a test exactly when one
+  of those that they choose from is new and could rule out an explanation. No other such test is
+  sure to rule out more. A condemned board is given none.
+- **The tolerance is exact.** Suppose that the limit is within it, no more boards than the limit are
+  broken, and the healthy ones told the truth. Then once they would all get `WAIT`, no board is
+  uncertain. At any higher limit, two sets of faults could fit every result.
+- **Each command does to the bench just what the protocol says,** and is accepted exactly when it
+  should be. A question or a rejected command changes nothing. `REPLACE` and `REMOVE` discard exactly
+  the verdicts and tickets by or about that board, and `RETEST` discards them all.
+- **A discarded ticket never comes back,** and only a possible test ever has one.
+- **A swap trades just the wires,** and changes neither the verdicts nor the tolerance. The same one
+  twice puts them back. It's stale once a connection with a higher number has made a change.
+- **A board speaks only for itself.** It can't change the boards, the limit or the wiring, take back
+  a verdict, or report another's test. It's denied exactly when it has been removed, or its key
+  changed, since it signed in. It has at most four places, and never takes another seat's.
+- **The owner's commands need a token.** No new key is on the list of tokens, or too long for a
+  `REPLACE`.
+- **A change is confirmed only after the store has said that it's saved.**
 
-**The diagnosis**
-- If any explanation fits, a board is condemned exactly when it's faulty in all of them, and cleared
-  exactly when it's healthy in all. `STATUS` has each board's name once, on the right line.
-- If no more boards are broken than the limit and the healthy ones told the truth, `STATUS` gives a
-  diagnosis, and it condemns no healthy board and clears no broken one.
-- Every explanation is found, and none twice, so the counts in `STATUS` and `SUGGEST` are right.
-  `EXPLAIN` gives the page that was asked for, the smallest first. All three reply `UNEXPLAINED`
-  exactly when none fits. `VERDICTS` lists every verdict, in order.
-- A board that has reported both outcomes of one test is condemned, unless no explanation fits.
+### Where the proofs stop
+They say what a command does to the bench that it's given, and to the records of which connections
+are out of date. They don't say that it's given the current ones, or takes effect there just once. A
+command that's "accepted" can still get `ERR down` or no reply, and a question can get `ERR busy`.
 
-**The next test**
-- A test that `NEXT` or `SUGGEST` names is possible, is new and could rule out an explanation, and
-  one is named whenever there is such a test. No other such test is sure to rule out more. `NEXT`
-  picks only among the asking board's own tests. A condemned board is given none.
-- The same goes for `SUGGEST WIRE`, among the tests that aren't possible.
-
-**The wiring**
-- Only a possible test ever has a ticket, and a discarded ticket never comes back. So no report is
-  accepted on a ticket whose test has been impossible since it was handed out.
-- `WIRE` and `CUT` are accepted exactly when they name a board and one or more others, all on the
-  bench. They list or cut just those wires, and `WIRING` just chooses `ALL` or `LISTED`.
-- Once a change of the owner's has been accepted, every `SWAP` on a connection with a lower number
-  gets `stale`, and changes nothing. That connections are numbered in the order that they're opened
-  is only tested.
-- Any other `SWAP` is accepted exactly when it names two different boards on the bench. Otherwise it
-  gets `missing` if it has two different valid names, and `bad` if not. It exchanges the two names
-  in every listed wire, and leaves the choice of `ALL` or `LISTED` alone.
-- Those four commands discard exactly the tickets of the tests that they make impossible. They leave
-  the boards, the limit and the verdicts alone, and so the diagnosis too.
-- The same `SWAP`, accepted twice, leaves the wiring as it was, and no `SWAP` changes the reply to
-  `TOLERANCE`.
-- The only other command that changes the wiring is `REMOVE`, which cuts exactly the wires to and
-  from its board. A board that's added has no wires.
-- `WIRES` lists each board, in order of name, with just its wires.
-- `TOLERANCE` is never too high. Suppose that the limit is within the tolerance, no more boards are
-  broken than the limit, and the healthy ones told the truth. Then running every possible test
-  leaves the truth as the only explanation. And once every healthy board would get `WAIT`, no board
-  is uncertain.
-- Nor is it too low. At any limit above it, two different sets of faults could fit every result.
-
-**The commands**
-- Whatever a board sends, the boards, the limit and the wiring stay as they were, no verdict or
-  ticket is lost or changed, and any new one belongs to the board that has its key.
-- A board's request is denied exactly when its board has been removed, or its key changed, since its
-  connection signed in.
-- `NEXT` adds at most the ticket in its reply. A well-formed `REPORT` is accepted exactly when its
-  ticket is that board's own, and adds at most that verdict.
-- `ADD` and `REPLACE` are well formed exactly when they have a valid name, and a key of 16 to 200
-  bytes that isn't on the list of the owner's tokens. Any such key fits in a `REPLACE`. That every
-  token is on that list is only tested.
-- A well-formed `ADD` is accepted exactly when its name, its key and a seat are free, and only fills
-  an empty seat. A new board has no verdicts or tickets. `LIMIT` changes only the limit.
-- A well-formed `REPLACE` or `REMOVE` is accepted exactly when the board exists and no other has the
-  new key. It discards exactly the verdicts and tickets by or about that board, and leaves the other
-  boards and the limit alone.
-- `RETEST` with no argument is always accepted. It leaves no verdict or ticket, and leaves the
-  boards, their keys and the limit alone. No earlier ticket's number is used again.
-- A rejected command changes nothing, and nor do the owner's questions.
-
-**The server**
-- The owner's commands run only on a connection whose token was accepted, and a board's only under
-  the key that its connection gave. No other code calls the methods that edit the bench.
-- A change is confirmed only after the store has said that it's saved.
-- A well-formed question of the owner's is only ever refused as `busy`. That it normally gets an
-  answer is only tested.
-- A board has at most four places for connections, and a new connection always gets one without
-  disturbing another board's. A connection works only for the board whose place it took. That it's
-  closed when it loses that place, and not before, is only tested.
-
-**Where the proofs stop.** They say what a command does to the bench that it's given, and to the
-record of which connections are out of date. That it's given the current ones, and takes effect
-there just once, is only tested. A command that's "accepted" above can still get `ERR down` or no
-reply. The proofs trust the library to save data and to check a token, and treat two keys as the
-same if their SHA-256 hashes are. They say nothing of a request that panics, or runs out of time or
-memory.
+The proofs trust the library to save data and to check a token, and treat two keys as the same if
+their SHA-256 hashes are. They say nothing of a request that panics, or runs out of time or memory.
 
 ## What's only tested
-- Reading lines, sending replies, and checking a key against the current bench at sign-in.
-- Which names are valid, which of `exists`, `missing`, `taken` and `full` the owner is told, the
-  order of the names on a line, and how ties between tests are broken.
-- Whether a `WIRE` or `CUT` that's rejected gets `bad` or `missing`.
-- That `TOLERANCE` takes under two seconds with 32 boards.
-- That a bench which was saved before there was wiring still opens, and that a saved key which
-  would now be refused still works.
-- That confirmed changes survive. Each command that saves is tried with a crash, a power cut and a
-  bad disk at each write.
-- That a crash never leaves a `SWAP` half done, that connections stay signed in through one, and
-  that the wires trade exactly once if you follow the check after an unanswered one.
-- Boards that call at once, a full server, and connections that are silent or slow.
-- That a connection which loses its place is closed, so that a board can't crowd out the others.
-- That a canceled change gets no reply, and doesn't blame the disk.
-- That the server starts only with tokens that can sign in.
-- That keys and the token stay out of replies, the log and the disk.
+- Requests are read and answered, a sign-in is checked against the current bench, and each command
+  takes effect on that bench once. For this, random sessions of every command, with crashes between
+  them, are compared with a model that tries every set of boards.
+- Confirmed changes survive, and a `SWAP` is never left half done. Each command that saves is tried
+  with a crash, a power cut and a bad disk at each write.
+- Connections are numbered in the order that they're opened, and the wires trade exactly once if you
+  follow the check after an unanswered `SWAP`. Connections stay signed in through a swap.
+- A connection is closed when it loses its place, and not before, so no board can crowd out the
+  others. A change that's canceled gets no reply, and doesn't blame the disk.
+- The server copes with boards that call at once, with being full, and with silent or slow callers.
+- It starts only with tokens that can sign in, and each of them is on the list that keys are checked
+  against. It won't start on data that's in use, or that was cut short after a clean stop.
+- Old data still opens, and a saved key that would now be refused still works.
+- Keys and tokens stay out of replies, the log and the disk.
+- The built server gets through a round of 32 boards, with and without listed wires, and answers
+  `TOLERANCE` for them in under two seconds.
+- Some details are only tested too: which names are valid, which word most of the owner's rejected
+  changes get, the order of the names on a line, and how ties between tests are broken.
 
-Random sessions of every command, with crashes between them, are compared with a model that tries
-every set of boards. test/run.stet runs a full bench through the built server, with and without
-listed wires, and then has a shutdown cut its questions short. One cause of `ERR busy` is neither
-proved nor tested: too many wrong tokens from a public address.
+Two things are neither proved nor tested: the steps for restoring a copy, and the `ERR busy` that
+follows too many wrong tokens from a public address.
 
 ## The code
+The modules are in src/.
 - **seats**, **evidence**, **diagnosis** and **planning** go from sets of boards to explanations, a
   diagnosis and a next test.
 - **wiring** says which tests are possible, and **tolerance** how many faults they can pin down.
-  **tolerance_proof** has the lemmas for its search, and for swaps.
-- **bench** has the boards, wiring, tickets and verdicts, and **state** saves it. **bench_terms**
-  has the terms that claims use to describe a change.
-- **talk** handles a connection, **arrivals** numbers them, **places** limits how many a board has,
-  and **cutoffs** says which are out of date.
-- **board** and **owner** carry out the commands, and **reports** words the owner's replies.
-  **owner_tokens** reads and checks the tokens, and **main** has the claims about the whole server.
+- **bench** has the boards, wiring, tickets and verdicts, and **state** saves it.
+- **board** and **owner** carry out the commands, **reports** words the owner's replies, and
+  **rejection** lists the errors.
+- **talk** handles a connection, **requests** reads its lines, and **places** limits how many
+  connections a board has.
+- **board_keys** and **owner_tokens** say what a key and a token may be, and **badges** shuts out a
+  board's leftover connections.
+- **arrivals** numbers the connections, so that **swap_fence** can tell when a `SWAP` is stale.
+- **main** starts the server, and has the claims about all of it.
+
+A file whose name ends in **_proof** has a module's longer lemmas, and **bench_terms** has the terms
+that claims use to describe a change.
+
+A module's own tests are beside it. Those in src/scenes/ run the whole server on a simulated network
+and disk, with a file for each subject, and test/run.stet runs the built server. To check everything,
+run `stet prove --thorough` and then `stet test --thorough --scripts`.
