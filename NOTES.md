@@ -40,7 +40,8 @@ about tickets then hold only if every board has dropped its own, as README.md sa
 
 ## Other rules
 - A healthy tester is taken to notice every fault.
-- If a board reports both a pass and a failure for one test, both verdicts are kept.
+- If a board reports both a pass and a failure for one test, both verdicts are kept, so it's faulty
+  in every explanation.
 - No board tests itself. A test that has a verdict isn't handed out or suggested until that verdict
   is discarded. That goes for `SUGGEST WIRE` too, even if the test's wire has since been cut.
 - A ticket doesn't expire. A board may hold several, and a test that's handed out twice keeps its

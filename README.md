@@ -325,8 +325,8 @@ want to go back.
 
 ## What's proved
 These hold for any bench and any verdicts.
-- **The diagnosis is exact.** A board is condemned exactly when it's faulty in every explanation, and
-  cleared exactly when it's healthy in all. The reply is `UNEXPLAINED` exactly when none fits.
+- **The diagnosis is exact.** The reply is `UNEXPLAINED` exactly when no explanation fits. Otherwise
+  a board is condemned exactly when it's faulty in all of them, and cleared when it's in none.
 - **Nobody is misjudged.** If no more boards are broken than the limit, and the healthy ones told the
   truth, `STATUS` gives a diagnosis that condemns no healthy board and clears no broken one.
 - **The listings are right.** `STATUS`, `EXPLAIN`, `VERDICTS` and `WIRES` have just the counts and
@@ -341,8 +341,8 @@ These hold for any bench and any verdicts.
   should be. A question or a rejected command changes nothing. `REPLACE` and `REMOVE` discard exactly
   the verdicts and tickets by or about that board, and `RETEST` discards them all.
 - **A discarded ticket never comes back,** and only a possible test ever has one.
-- **A swap trades just the wires,** and changes neither the verdicts nor the tolerance. The same one
-  twice puts them back. It's stale once a connection with a higher number has made a change.
+- **A swap changes neither the verdicts nor the tolerance,** and the same one twice puts the wires
+  back. Each connection has a number, and a swap is stale once you've made a change on a higher one.
 - **A board speaks only for itself.** It can't change the boards, the limit or the wiring, take back
   a verdict, or report another's test. It's denied exactly when it has been removed, or its key
   changed, since it signed in. It has at most four places, and never takes another seat's.
